@@ -1,0 +1,11 @@
+// The grains, their grades, and the weights that they come in.
+import json { Json }
+
+pub type Grain = corn | wheat | soybeans
+pub Grain is Json
+
+// A weight in kilograms. The spec's totals reach 10^14, far below the top of this type.
+pub type Weight = Size
+
+// A weight for each grade, with grade 1 first.
+pub type GradeList = [Weight; 5]

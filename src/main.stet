@@ -1,0 +1,40 @@
+// A grain warehouse's receipt office. SPEC.md describes it, and NOTES.md lists what must always
+// hold.
+import cores
+import settings
+import system
+import server/auth
+import server/config
+import server/http
+import server/saved_state
+import ./state { database }
+import ./stock_routes
+import ./wire
+
+const host = "127.0.0.1"
+
+fn add_routes(edit router: http.Router<Text>) { stock_routes.add_routes(edit router) }
+
+pub fn main() {
+  system.private_file_modes()  // so that this machine's other users can't read what it saves
+  port = settings.port("PORT") else 8080
+  tokens = config.tokens_from_env("TOKENS")
+  http_config = http.Config { max_body: wire.max_body }
+
+  // Check the settings first, since opening the data may upgrade it, and that can't be undone.
+  http_config.validate(host)
+  with saved_state.Store = database.open() {
+    cores.each(config.core_count(port), _ => {
+      http.serve(
+        host,
+        port,
+        http_config,
+        request => auth.by_token(request.bearer(), tokens),
+        wire.render_error,
+        add_routes,
+        store: database.upkeep(),
+        order: wire.SpecOrder {},
+      )
+    })
+  }
+}

@@ -1,0 +1,8 @@
+// The reasons for refusing a call. A case's name is the word that the caller is sent.
+
+pub table Refusal    | status: u16 {
+  unauthorized       | 401
+  not_found          | 404
+  method_not_allowed | 405
+  too_large          | 413
+}

@@ -1,0 +1,33 @@
+// Helpers for the tests that run the real server, on a simulated network, disk and clock.
+import json
+import server/scenarios { Reply, TestClient, as_user }
+import ./main
+
+fn token_of(name: Str) -> Text { "{name}-0123456789abcdef" }
+
+pub fn tokens_setting(names: [Str]) -> Text {
+  "TOKENS=" + names.map(name => "{name}:{token_of(name)}").join(",")
+}
+
+pub fn with_server(scene: fn()) {
+  scenarios.run(main.main, settings: [tokens_setting(["op-ann", "bob", "cy", "dee"])], scene)
+}
+
+pub fn client(name: Str) -> TestClient {
+  as_user(name).with_header("authorization", "Bearer {token_of(name)}")
+}
+
+// Expects exactly this status and this JSON, whatever its spacing and the order of its keys.
+pub fn expect_json(reply: Reply, status: Int, expected: Str) {
+  expect (reply.status(), sorted_json(reply.body)) == (status, sorted_json(expected))
+}
+
+pub fn expect_error(reply: Reply, status: Int, word: Str) {
+  expect_json(reply, status, json.object().put("error", word).finish())
+}
+
+fn sorted_json(text: Str) -> Text {
+  var sorted = ""
+  json.parse(text).root().write_sorted_json(edit sorted)
+  sorted
+}

@@ -1,0 +1,20 @@
+// The stored data, and the rules that every change to it has to follow.
+import server/saved_state { Tx }
+import server/store
+import ./grain { Grain }
+import ./ledger { Ledger }
+
+pub type State {
+  pub ledgers: store.Table<Text, Ledger> = store.Table(),  // by the grain's name
+}
+
+pub State is store.Tables
+
+pub const database = saved_state.Database<State>.new()
+
+// A grain has no row until some of it first comes in.
+pub fn State.ledger(self, grain: Grain) -> Ledger { @ledgers.get(grain.name) else Ledger() }
+
+pub State is saved_state.Stored {
+  fn rules(_before: State, _after: State, edit _tx: Tx) {}
+}

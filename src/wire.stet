@@ -1,0 +1,47 @@
+// What all routes have in common: the checks that come before a handler, and the form of an error.
+import error
+import json
+import server/http { Request, Response }
+import ./refusal { Refusal }
+
+pub const max_body = 16_384
+
+// Lines 1 to 3 of the spec's list of failures.
+pub data SpecOrder {}
+
+pub SpecOrder is http.Order<Text> {
+  fn answer(self, edit arrived: http.Arrived<Text>, steps: http.OrderSteps<Text>) -> Response {
+    arrived.require_caller()
+    route = arrived.require_route()
+    arrived.read_body(steps, max_body)
+
+    // A grain, ticket or id that can't be decoded is refused by its route, at line 8.
+    arrived.blank_unreadable()
+    arrived.run(steps, route)
+  }
+}
+
+// Runs a handler's work, and turns its refusal into the server's kind of failure.
+pub fn refusing<T: Owned>(work: fn() -> T fails Refusal | error.Error) -> T {
+  work() catch Refusal(refusal) { fail error.new(refusal.status, code: "{refusal}") }
+}
+
+pub fn render_error(_request: Request, failure: error.Error) -> Response {
+  if in_spec_terms(failure) is some(refusal) { return error_reply(refusal.status, refusal.name) }
+  error_reply(failure.status, failure.client_code())
+}
+
+// Returns the spec's name for a refusal that the server library made, if it has one.
+fn in_spec_terms(failure: error.Error) -> Refusal? {
+  match try http.refusal_of(failure) {
+    :not_signed_in => :unauthorized
+    :no_route | :bad_path | :bad_param => :not_found
+    :wrong_method => :method_not_allowed
+    :too_large => :too_large
+    else => none
+  }
+}
+
+fn error_reply(status: u16, word: Str) -> Response {
+  http.json(status, json.object().put("error", word).finish())
+}
