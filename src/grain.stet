@@ -1,7 +1,15 @@
 // The grains, their grades, and the weights that they come in.
 import json { Json }
 
-pub type Grain = corn | wheat | soybeans
+// In tenths of a percent.
+pub type Moisture = Int where 0 <= it <= 400
+
+pub table Grain | base_moisture: Moisture {
+  corn          | 155
+  wheat         | 135
+  soybeans      | 130
+}
+
 pub Grain is Json
 
 // A weight in kilograms. The spec's totals reach 10^14, far below the top of this type.
