@@ -5,4 +5,7 @@ pub table Refusal    | status: u16 {
   not_found          | 404
   method_not_allowed | 405
   too_large          | 413
+  bad_json           | 400
+  missing_field      | 400
+  bad_field          | 400
 }
