@@ -12,7 +12,14 @@ pub table Grain | base_moisture: Moisture {
 
 pub Grain is Json
 
-// A weight in kilograms. The spec's totals reach 10^14, far below the top of this type.
+// Grade 1 is the best.
+pub type Grade = Int where 1 <= it <= 5
+
+// The weight that one load, adjustment or action moves, in kilograms.
+pub type Amount = Int where 1 <= it <= 100_000_000
+
+// A balance or a total, in kilograms. The spec's totals reach 10^14, far below the top of this
+// type.
 pub type Weight = Size
 
 // A weight for each grade, with grade 1 first.

@@ -1,6 +1,7 @@
 // The books for one grain: what's stored, and what's owed on receipts.
 import server/store
-import ./grain { GradeList, Weight }
+import ./cover { is_covered }
+import ./grain { Amount, Grade, GradeList, Weight }
 
 pub type Ledger {
   pub readonly stock: GradeList = [0; 5],
@@ -8,7 +9,17 @@ pub type Ledger {
   pub readonly received_kg: Weight = 0,
   pub readonly shipped_kg: Weight = 0,
 }
+  // P5, for every ledger that any code can make.
+  claim is_covered(@stock, @outstanding)
+  claim @stock.sum() == @received_kg - @shipped_kg
 
 pub Ledger is store.Row
 
 pub fn Ledger.new() -> Ledger { Ledger {} }
+
+// Stores a load, which is then owed on its receipt (R2).
+pub fn Ledger.receive(edit self, grade: Grade, kg: Amount) {
+  @stock[grade - 1] += kg
+  @outstanding[grade - 1] += kg
+  @received_kg += kg
+}

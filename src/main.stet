@@ -7,23 +7,32 @@ import server/auth
 import server/config
 import server/http
 import server/saved_state
+import ./office { Office }
 import ./state { database }
 import ./stock_routes
+import ./ticket_routes
 import ./wire
 
 const host = "127.0.0.1"
 
-fn add_routes(edit router: http.Router<Text>) { stock_routes.add_routes(edit router) }
+// The spec refuses a repeated request (R4, R10), so an idempotency-key header mustn't replay one.
+const store_options = saved_state.Options { idempotency_key_ttl: 0s }
+
+fn add_routes(edit router: http.Router<Text>) {
+  stock_routes.add_routes(edit router)
+  ticket_routes.add_routes(edit router)
+}
 
 pub fn main() {
   system.private_file_modes()  // so that this machine's other users can't read what it saves
   port = settings.port("PORT") else 8080
   tokens = config.tokens_from_env("TOKENS")
+  office = Office { callers: Set.of(tokens.names()) }
   http_config = http.Config { max_body: wire.max_body }
 
   // Check the settings first, since opening the data may upgrade it, and that can't be undone.
   http_config.validate(host)
-  with saved_state.Store = database.open() {
+  with saved_state.Store = database.open(store_options), settings.Given = settings.give(office) {
     cores.each(config.core_count(port), _ => {
       http.serve(
         host,

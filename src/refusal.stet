@@ -5,7 +5,11 @@ pub table Refusal    | status: u16 {
   not_found          | 404
   method_not_allowed | 405
   too_large          | 413
+  forbidden          | 403
   bad_json           | 400
   missing_field      | 400
   bad_field          | 400
+  unknown_party      | 422
+  duplicate_ticket   | 409
+  zero_weight        | 422
 }

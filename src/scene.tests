@@ -17,6 +17,22 @@ pub fn client(name: Str) -> TestClient {
   as_user(name).with_header("authorization", "Bearer {token_of(name)}")
 }
 
+// Weighs in a load of dry corn, which is credited in full.
+pub fn load_corn(ticket: Str, holder: Str, grade: Int, kg: Int) -> Reply {
+  client("op-ann").post(
+    "/loads",
+    json.object()
+      .put("ticket", ticket)
+      .put("holder", holder)
+      .put("grain", "corn")
+      .put("grade", grade)
+      .put("gross_kg", kg)
+      .put("tare_kg", 0)
+      .put("moisture", 0)
+      .finish(),
+  )
+}
+
 // Expects exactly this status and this JSON, whatever its spacing and the order of its keys.
 pub fn expect_json(reply: Reply, status: Int, expected: Str) {
   expect (reply.status(), sorted_json(reply.body)) == (status, sorted_json(expected))

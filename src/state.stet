@@ -3,9 +3,13 @@ import server/saved_state { Tx }
 import server/store
 import ./grain { Grain }
 import ./ledger { Ledger }
+import ./receipt { Receipt }
+import ./ticket { Ticket }
 
 pub type State {
   pub ledgers: store.Table<Text, Ledger> = store.Table(),  // by the grain's name
+  pub tickets: store.Table<Text, Ticket> = store.Table(),
+  pub receipts: store.Table<Int, Receipt> = store.Table(),
 }
 
 pub State is store.Tables

@@ -28,7 +28,10 @@ pub fn refusing<T: Owned>(work: fn() -> T fails Refusal | error.Error) -> T {
 
 pub fn render_error(_request: Request, failure: error.Error) -> Response {
   if in_spec_terms(failure) is some(refusal) { return error_reply(refusal.status, refusal.name) }
-  error_reply(failure.status, failure.client_code())
+  if failure.client_code() != "" { return error_reply(failure.status, failure.client_code()) }
+
+  // The spec has no words for the rest, such as a full disk or a request that isn't HTTP.
+  error_reply(failure.status, if failure.status >= 500 { "server_error" } else { "bad_request" })
 }
 
 // Returns the spec's name for a refusal that the server library made, if it has one.

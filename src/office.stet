@@ -1,0 +1,55 @@
+// What each call does to the stored data. Each function makes its checks in the order of the spec's
+// list of failures, from line 8 on, and runs in one change to the store, which a refusal discards.
+import format
+import ./receipt { Receipt }
+import ./refusal { Refusal }
+import ./shrink { credited_kg }
+import ./state { State }
+import ./ticket { Load, LoadRecord, Ticket, TicketId }
+
+// `callers` is the names in TOKENS.
+pub data Office { callers: Set<Text> }
+
+pub fn is_operator(name: Str) -> Bool { name.starts_with("op-") }
+
+pub fn Office.take_load(
+  self,
+  edit state: State,
+  operator: Str,
+  id: TicketId,
+  load: Load,
+) -> Ticket {
+  @check_party(load.holder)
+  if state.tickets.has(id) { fail Refusal.duplicate_ticket }
+  net_kg = load.gross_kg - load.tare_kg
+  kg = credited_kg(net_kg, load.moisture, load.grain.base_moisture)
+  if kg == 0 { fail Refusal.zero_weight }
+
+  var ledger = state.ledger(load.grain)
+  ledger.receive(load.grade, kg)
+  state.ledgers.put(load.grain.name, ledger)
+
+  receipt = issue(edit state, Receipt(load.grain, load.grade, load.holder, kg))
+  record = LoadRecord {
+    load: format.Flat(load),
+    operator,
+    net_kg,
+    shrink_kg: net_kg - kg,
+    kg,
+    receipt,
+  }
+
+  state.tickets.insert(id, :load(record))
+  :load(record)
+}
+
+fn Office.check_party(self, name: Str) {
+  if not @callers.has(name) { fail Refusal.unknown_party }
+}
+
+// Saves a new receipt, and returns its id. None is ever deleted, so the count is the last id (R3).
+fn issue(edit state: State, take receipt: Receipt) -> Int {
+  id = state.receipts.size() + 1
+  state.receipts.insert(id, receipt)
+  id
+}

@@ -1,0 +1,63 @@
+// The routes for operators.
+import format
+import json { Json }
+import settings { Given }
+import server/http { Created, Reply, Request, Response, SignedIn }
+import server/verbs { Verbs }
+import ./fields { Fields, valid }
+import ./grain { Grade, Grain, Moisture }
+import ./office { Office, is_operator }
+import ./refusal { Refusal }
+import ./state { database }
+import ./ticket { GrossKg, Load, TareKg, Ticket, TicketId }
+import ./wire { refusing }
+
+pub fn add_routes(edit router: http.Router<Text>) {
+  router.write("POST /loads", add_load)
+  router.read("GET /tickets/:ticket", show_ticket)
+}
+
+// A handler that takes this runs only for an operator (line 4 of the spec's list of failures).
+check Operator { by: SignedIn<Text> }
+
+Operator is verbs.Caller<Text> {
+  checks = ["operator"]
+  fn admit(take by: SignedIn<Text>, _given: (), edit _tx: verbs.NoDatabase) -> Operator {
+    refusing(() => if not is_operator(by.id) { fail Refusal.forbidden })
+    Operator { by }
+  }
+}
+
+data TicketReply is Json { ticket: Text, record: format.Flat<Ticket> }
+
+fn add_load(operator: Operator, request: Request, body: http.Body) -> Response {
+  (ticket, load) = refusing(() => read_load(body.bytes))
+  database.write(request, operator.by, (state, tx) => {
+    record = refusing(() => Given<Office>.get().take_load(edit state, tx.user_id, ticket, load))
+    Created(TicketReply { ticket, record: format.Flat(record) }).respond()
+  })
+}
+
+fn read_load(body: [u8]) -> (TicketId, Load) {
+  fields = Fields(body, ["ticket", "holder", "grain", "grade", "gross_kg", "tare_kg", "moisture"])
+  gross_kg = valid(GrossKg.of(fields.integer("gross_kg")))
+  tare_kg = valid(TareKg.of(fields.integer("tare_kg")))
+  if tare_kg >= gross_kg { fail Refusal.bad_field }
+  load = Load {
+    holder: fields.text("holder"),
+    grain: valid(Grain.from_name(fields.text("grain"))),
+    grade: valid(Grade.of(fields.integer("grade"))),
+    gross_kg,
+    tare_kg,
+    moisture: valid(Moisture.of(fields.integer("moisture"))),
+  }
+
+  (valid(TicketId.of(fields.text("ticket"))), load)
+}
+
+fn show_ticket(_: Operator, request: Request, ticket: Str) -> TicketReply {
+  refusing(() => {
+    record = database.read(request, state => state.tickets.get(ticket)) else fail Refusal.not_found
+    TicketReply { ticket, record: format.Flat(record) }
+  })
+}

@@ -1,0 +1,91 @@
+import server/scenarios
+import ./scene { client, expect_error, expect_json, load_corn, with_server }
+
+with scenarios
+
+const wet_load = `{"ticket":"T1","holder":"bob","grain":"corn","grade":2,"gross_kg":30000,`
+  + `"tare_kg":10000,"moisture":200}`
+
+fn post_load(body: Str) -> scenarios.Reply { client("op-ann").post("/loads", body) }
+
+test "a load is credited at its dried weight, and its ticket can be read again" {
+  with_server(() => {
+    record = """
+      \{"ticket": "T1", "holder": "bob", "grain": "corn", "grade": 2, "gross_kg": 30000,
+      "tare_kg": 10000, "moisture": 200, "kind": "load", "operator": "op-ann", "net_kg": 20000,
+      "shrink_kg": 1066, "kg": 18934, "receipt": 1}
+      """
+    expect_json(post_load(wet_load.replace("200}", `2e2,"kg":5}`)), 201, record)
+    expect_json(client("op-ann").get("/tickets/T1"), 200, record)
+    expect_json(client("cy").get("/stock/corn"), 200, """
+      \{"grain": "corn", "stock": [0, 18934, 0, 0, 0], "outstanding": [0, 18934, 0, 0, 0],
+      "received_kg": 18934, "shipped_kg": 0}
+      """)
+
+    for unknown in ["t1", "T_1", "%ff", "T".repeat(3000)] {
+      expect_error(client("op-ann").get("/tickets/{unknown}"), 404, "not_found")
+    }
+  })
+}
+
+test "a ticket is accepted once, even under an idempotency key" {
+  with_server(() => {
+    ann = client("op-ann").with_header("idempotency-key", "key")
+    expect ann.post("/loads", wet_load).status() == 201
+    expect_error(ann.post("/loads", wet_load), 409, "duplicate_ticket")
+    expect ann.post("/loads", wet_load.replace("T1", "t1")).int_at("receipt") == 2
+  })
+}
+
+test "only an operator may use these routes, which is judged after the size and before the rest" {
+  with_server(() => {
+    expect_error(client("bob").post("/loads", "x".repeat(16_385)), 413, "too_large")
+    expect_error(client("bob").post("/loads", "x"), 403, "forbidden")
+    expect_error(client("bob").get("/tickets/%ff"), 403, "forbidden")
+  })
+}
+
+test "a load's fields are held to their ranges" {
+  with_server(() => {
+    expect_error(post_load("[]"), 400, "bad_json")
+    expect_error(post_load(`{"grade":9}`), 400, "missing_field")
+    for (good, bad) in [
+      (`"T1"`, `""`),
+      (`"T1"`, `"T 1"`),
+      (`"T1"`, `"é"`),
+      (`"bob"`, "null"),
+      ("corn", "Corn"),
+      (":2,", ":0,"),
+      (":2,", ":6,"),
+      ("30000", "200001"),
+      ("30000", "10000"),
+      ("10000", "-1"),
+      ("200}", "401}"),
+      ("200}", "-1}"),
+    ] {
+      expect_error(post_load(wet_load.replace(good, bad)), 400, "bad_field")
+    }
+
+    expect_error(load_corn("T".repeat(41), "eve", 1, 1), 400, "bad_field")
+    expect load_corn("T".repeat(40), "bob", 5, 200_000).int_at("kg") == 200_000
+  })
+}
+
+test "a load's refusals come in the spec's order, and use up no ticket or id" {
+  with_server(() => {
+    weightless = wet_load.replace("30000", "10001")
+    expect_error(post_load(weightless), 422, "zero_weight")
+    expect post_load(wet_load).int_at("receipt") == 1
+    expect_error(post_load(weightless.replace("bob", "Bob")), 422, "unknown_party")
+    expect_error(post_load(weightless), 409, "duplicate_ticket")
+  })
+}
+
+test "a load that can't be saved is refused, and can be sent again" {
+  with_server(() => {
+    scenarios.set_disk_fault(:full)
+    expect_error(post_load(wet_load), 507, "server_error")
+    scenarios.set_disk_fault(:ok)
+    expect post_load(wet_load).int_at("receipt") == 1
+  })
+}
