@@ -8,6 +8,7 @@ import server/config
 import server/http
 import server/saved_state
 import ./office { Office }
+import ./receipt_routes
 import ./state { database }
 import ./stock_routes
 import ./ticket_routes
@@ -19,6 +20,7 @@ const host = "127.0.0.1"
 const store_options = saved_state.Options { idempotency_key_ttl: 0s }
 
 fn add_routes(edit router: http.Router<Text>) {
+  receipt_routes.add_routes(edit router)
   stock_routes.add_routes(edit router)
   ticket_routes.add_routes(edit router)
 }

@@ -10,8 +10,6 @@ import ./ticket { Load, LoadRecord, Ticket, TicketId }
 // `callers` is the names in TOKENS.
 pub data Office { callers: Set<Text> }
 
-pub fn is_operator(name: Str) -> Bool { name.starts_with("op-") }
-
 pub fn Office.take_load(
   self,
   edit state: State,

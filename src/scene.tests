@@ -33,6 +33,13 @@ pub fn load_corn(ticket: Str, holder: Str, grade: Int, kg: Int) -> Reply {
   )
 }
 
+// Returns the ids in a page of receipts, and its `next` as JSON.
+pub fn listed(caller: Str, query: Str = "") -> (List<Int>, Text) {
+  page = client(caller).get("/receipts{query}")
+  ids = List.filled_by(page.int_at("receipts.size"), at => page.int_at("receipts.{at}.id"))
+  (ids, page.json_at("next"))
+}
+
 // Expects exactly this status and this JSON, whatever its spacing and the order of its keys.
 pub fn expect_json(reply: Reply, status: Int, expected: Str) {
   expect (reply.status(), sorted_json(reply.body)) == (status, sorted_json(expected))

@@ -9,12 +9,21 @@ import ./ticket { Ticket }
 pub type State {
   pub ledgers: store.Table<Text, Ledger> = store.Table(),  // by the grain's name
   pub tickets: store.Table<Text, Ticket> = store.Table(),
-  pub receipts: store.Table<Int, Receipt> = store.Table(),
+  pub receipts: store.Table<Int, Receipt, store.InMemory, ReceiptIndexes> = store.Table(),
 }
 
 pub State is store.Tables
 
 pub const database = saved_state.Database<State>.new()
+
+pub data ReceiptIndexes { party: store.Index<Text> }  // its holder, and its lender if it has one
+
+ReceiptIndexes is store.Indexes<Int, Receipt> {
+  fn add_keys(edit self, _id: Int, receipt: Receipt) {
+    @party.add(receipt.holder)
+    if receipt.pledge is some(pledge) { @party.add(pledge.lender) }
+  }
+}
 
 // A grain has no row until some of it first comes in.
 pub fn State.ledger(self, grain: Grain) -> Ledger { @ledgers.get(grain.name) else Ledger() }

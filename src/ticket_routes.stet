@@ -4,9 +4,10 @@ import json { Json }
 import settings { Given }
 import server/http { Created, Reply, Request, Response, SignedIn }
 import server/verbs { Verbs }
+import ./access { is_operator }
 import ./fields { Fields, valid }
 import ./grain { Grade, Grain, Moisture }
-import ./office { Office, is_operator }
+import ./office { Office }
 import ./refusal { Refusal }
 import ./state { database }
 import ./ticket { GrossKg, Load, TareKg, Ticket, TicketId }

@@ -41,6 +41,7 @@ fn in_spec_terms(failure: error.Error) -> Refusal? {
     :no_route | :bad_path | :bad_param => :not_found
     :wrong_method => :method_not_allowed
     :too_large => :too_large
+    :bad_input => :bad_field
     else => none
   }
 }
