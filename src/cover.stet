@@ -1,5 +1,7 @@
-// Whether the stock covers the receipts (R5).
-import ./grain { GradeList }
+// Whether the stock covers the receipts (R5), and the changes to stock that keep it so.
+import json { Json }
+import ./grain { Amount, Grade, GradeList }
+import ./refusal { Verdict }
 
 pub fn is_covered(stock: GradeList, outstanding: GradeList) -> Bool {
   claim result == covers(stock, outstanding)
@@ -18,4 +20,58 @@ pub spec fn covers(stock: [Int], outstanding: [Int]) -> Bool {
   stock.size == 5
     and outstanding.size == 5
     and every grade in 1..=5 { outstanding[..grade].sum() <= stock[..grade].sum() }
+}
+
+// With no `from_grade` the grain comes from outside, and with no `to_grade` it leaves (R6).
+pub data Adjustment { from_grade: Grade?, to_grade: Grade?, kg: Amount }
+  where from_grade != to_grade
+
+pub Adjustment is Json { writes_null = true }
+
+// Returns whether an adjustment is allowed (R7), and the stock that it leaves.
+pub fn adjust(
+  stock: GradeList,
+  outstanding: GradeList,
+  change: Adjustment,
+) -> (Verdict, GradeList) {
+  // P2, and which refusal comes first.
+  claim if change.from_grade is some(grade) and stock[grade - 1] < change.kg {
+    result.0 == :refused(:insufficient)
+  } else if covers(adjusted(stock, change), outstanding) {
+    result.0 == :allowed
+  } else {
+    result.0 == :refused(:uncovered)
+  }
+
+  claim result.1[..] == if result.0 is :allowed { adjusted(stock, change) } else { stock[..] }
+
+  var after = stock
+  if change.from_grade is some(grade) {
+    if after[grade - 1] < change.kg { return (:refused(:insufficient), stock) }
+    after[grade - 1] -= change.kg
+  }
+
+  if change.to_grade is some(grade) { after[grade - 1] += change.kg }
+  if is_covered(after, outstanding) { (:allowed, after) } else { (:refused(:uncovered), stock) }
+}
+
+// The stock of R6.
+spec fn adjusted(stock: GradeList, change: Adjustment) -> [Int] {
+  [
+    stock[0] + gain(change, 1),
+    stock[1] + gain(change, 2),
+    stock[2] + gain(change, 3),
+    stock[3] + gain(change, 4),
+    stock[4] + gain(change, 5),
+  ]
+}
+
+spec fn gain(change: Adjustment, grade: Grade) -> Int {
+  if change.to_grade == grade {
+    change.kg
+  } else if change.from_grade == grade {
+    -change.kg
+  } else {
+    0
+  }
 }

@@ -1,6 +1,6 @@
 // The books for one grain: what's stored, and what's owed on receipts.
 import server/store
-import ./cover { is_covered }
+import ./cover { Adjustment, adjust, is_covered }
 import ./grain { Amount, Grade, GradeList, Weight }
 
 pub type Ledger {
@@ -22,4 +22,13 @@ pub fn Ledger.receive(edit self, grade: Grade, kg: Amount) {
   @stock[grade - 1] += kg
   @outstanding[grade - 1] += kg
   @received_kg += kg
+}
+
+// Fails with the refusal, if the adjustment isn't allowed (R6, R7).
+pub fn Ledger.adjust(edit self, change: Adjustment) {
+  (verdict, stock) = adjust(@stock, @outstanding, change)
+  if verdict is :refused(refusal) { fail refusal }
+  @stock = stock
+  if change.from_grade is none { @received_kg += change.kg }
+  if change.to_grade is none { @shipped_kg += change.kg }
 }

@@ -1,11 +1,13 @@
 // What each call does to the stored data. Each function makes its checks in the order of the spec's
 // list of failures, from line 8 on, and runs in one change to the store, which a refusal discards.
 import format
+import ./cover { Adjustment }
+import ./grain { Grain }
 import ./receipt { Receipt }
 import ./refusal { Refusal }
 import ./shrink { credited_kg }
 import ./state { State }
-import ./ticket { Load, LoadRecord, Ticket, TicketId }
+import ./ticket { AdjustmentRecord, Load, LoadRecord, Ticket, TicketId }
 
 // `callers` is the names in TOKENS.
 pub data Office { callers: Set<Text> }
@@ -23,10 +25,7 @@ pub fn Office.take_load(
   kg = credited_kg(net_kg, load.moisture, load.grain.base_moisture)
   if kg == 0 { fail Refusal.zero_weight }
 
-  var ledger = state.ledger(load.grain)
-  ledger.receive(load.grade, kg)
-  state.ledgers.put(load.grain.name, ledger)
-
+  state.edit_ledger(load.grain, ledger => ledger.receive(load.grade, kg))
   receipt = issue(edit state, Receipt(load.grain, load.grade, load.holder, kg))
   record = LoadRecord {
     load: format.Flat(load),
@@ -39,6 +38,21 @@ pub fn Office.take_load(
 
   state.tickets.insert(id, :load(record))
   :load(record)
+}
+
+pub fn Office.adjust(
+  self,
+  edit state: State,
+  operator: Str,
+  id: TicketId,
+  grain: Grain,
+  change: Adjustment,
+) -> Ticket {
+  if state.tickets.has(id) { fail Refusal.duplicate_ticket }
+  state.edit_ledger(grain, ledger => ledger.adjust(change))
+  record = AdjustmentRecord { grain, change: format.Flat(change), operator }
+  state.tickets.insert(id, :adjustment(record))
+  :adjustment(record)
 }
 
 fn Office.check_party(self, name: Str) {

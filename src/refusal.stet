@@ -12,4 +12,8 @@ pub table Refusal    | status: u16 {
   unknown_party      | 422
   duplicate_ticket   | 409
   zero_weight        | 422
+  insufficient       | 409
+  uncovered          | 409
 }
+
+pub type Verdict = allowed | refused(Refusal)

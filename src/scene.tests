@@ -33,6 +33,16 @@ pub fn load_corn(ticket: Str, holder: Str, grade: Int, kg: Int) -> Reply {
   )
 }
 
+pub fn adjust_corn(ticket: Str, from_grade: Int?, to_grade: Int?, kg: Int) -> Reply {
+  body = json.object()
+    .put("ticket", ticket)
+    .put("grain", "corn")
+    .put("kg", kg)
+    .put("from_grade", from_grade)
+    .put("to_grade", to_grade)
+  client("op-ann").post("/adjustments", body.finish())
+}
+
 // Returns the ids in a page of receipts, and its `next` as JSON.
 pub fn listed(caller: Str, query: Str = "") -> (List<Int>, Text) {
   page = client(caller).get("/receipts{query}")

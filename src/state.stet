@@ -28,6 +28,12 @@ ReceiptIndexes is store.Indexes<Int, Receipt> {
 // A grain has no row until some of it first comes in.
 pub fn State.ledger(self, grain: Grain) -> Ledger { @ledgers.get(grain.name) else Ledger() }
 
+pub fn State.edit_ledger<E>(edit self, grain: Grain, change: fn(edit Ledger) fails E) {
+  var ledger = @ledger(grain)
+  change(edit ledger)
+  @ledgers.put(grain.name, ledger)
+}
+
 pub State is saved_state.Stored {
   fn rules(_before: State, _after: State, edit _tx: Tx) {}
 }

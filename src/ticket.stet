@@ -1,6 +1,7 @@
 // What operators record. These types are stored, and are also the replies' JSON.
 import format
 import json { Json }
+import ./cover { Adjustment }
 import ./grain { Amount, Grade, Grain, Moisture }
 import ./shrink { NetKg }
 
@@ -29,5 +30,7 @@ pub data LoadRecord is Json {
   receipt: Int,
 }
 
-pub type Ticket = load(LoadRecord)
+pub data AdjustmentRecord is Json { grain: Grain, change: format.Flat<Adjustment>, operator: Text }
+
+pub type Ticket = load(LoadRecord) | adjustment(AdjustmentRecord)
 pub Ticket is Json { tag = :member("kind") }

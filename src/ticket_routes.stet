@@ -5,8 +5,9 @@ import settings { Given }
 import server/http { Created, Reply, Request, Response, SignedIn }
 import server/verbs { Verbs }
 import ./access { is_operator }
+import ./cover { Adjustment }
 import ./fields { Fields, valid }
-import ./grain { Grade, Grain, Moisture }
+import ./grain { Amount, Grade, Grain, Moisture }
 import ./office { Office }
 import ./refusal { Refusal }
 import ./state { database }
@@ -15,6 +16,7 @@ import ./wire { refusing }
 
 pub fn add_routes(edit router: http.Router<Text>) {
   router.write("POST /loads", add_load)
+  router.write("POST /adjustments", add_adjustment)
   router.read("GET /tickets/:ticket", show_ticket)
 }
 
@@ -54,6 +56,31 @@ fn read_load(body: [u8]) -> (TicketId, Load) {
   }
 
   (valid(TicketId.of(fields.text("ticket"))), load)
+}
+
+fn add_adjustment(operator: Operator, request: Request, body: http.Body) -> Response {
+  (ticket, grain, change) = refusing(() => read_adjustment(body.bytes))
+  database.write(request, operator.by, (state, tx) => {
+    record =
+      refusing(() => Given<Office>.get().adjust(edit state, tx.user_id, ticket, grain, change))
+    Created(TicketReply { ticket, record: format.Flat(record) }).respond()
+  })
+}
+
+fn read_adjustment(body: [u8]) -> (TicketId, Grain, Adjustment) {
+  fields = Fields(body, ["ticket", "grain", "from_grade", "to_grade", "kg"])
+  from_grade = grade_or_null(fields, "from_grade")
+  to_grade = grade_or_null(fields, "to_grade")
+  if from_grade == to_grade { fail Refusal.bad_field }
+  (
+    valid(TicketId.of(fields.text("ticket"))),
+    valid(Grain.from_name(fields.text("grain"))),
+    Adjustment { from_grade, to_grade, kg: valid(Amount.of(fields.integer("kg"))) },
+  )
+}
+
+fn grade_or_null(fields: Fields, name: Str) -> Grade? {
+  if fields.is_null(name) { none } else { valid(Grade.of(fields.integer(name))) }
 }
 
 fn show_ticket(_: Operator, request: Request, ticket: Str) -> TicketReply {

@@ -1,5 +1,5 @@
 import server/scenarios
-import ./scene { client, expect_error, expect_json, load_corn, with_server }
+import ./scene { adjust_corn, client, expect_error, expect_json, load_corn, with_server }
 
 with scenarios
 
@@ -87,5 +87,50 @@ test "a load that can't be saved is refused, and can be sent again" {
     expect_error(post_load(wet_load), 507, "server_error")
     scenarios.set_disk_fault(:ok)
     expect post_load(wet_load).int_at("receipt") == 1
+  })
+}
+
+test "adjustments bring grain in, regrade it and ship it" {
+  with_server(() => {
+    record = """
+      \{"ticket": "A1", "grain": "corn", "from_grade": null, "to_grade": 1, "kg": 100000000,
+      "kind": "adjustment", "operator": "op-ann"}
+      """
+    expect_json(adjust_corn("A1", none, 1, 100_000_000), 201, record)
+    expect_json(client("op-ann").get("/tickets/A1"), 200, record)
+    expect adjust_corn("A2", 1, 5, 100_000_000).status() == 201
+    expect adjust_corn("A3", 5, none, 1).json_at("to_grade") == "null"
+    expect_json(client("cy").get("/stock/corn"), 200, """
+      \{"grain": "corn", "stock": [0, 0, 0, 0, 99999999], "outstanding": [0, 0, 0, 0, 0],
+      "received_kg": 100000000, "shipped_kg": 1}
+      """)
+  })
+}
+
+test "an adjustment's refusals come in the spec's order" {
+  with_server(() => {
+    _ = load_corn("T1", "bob", 2, 100)
+    expect_error(client("bob").post("/adjustments", "x"), 403, "forbidden")
+    no_source = `{"ticket":"T1","grain":"rice","to_grade":1,"kg":5}`
+    expect_error(client("op-ann").post("/adjustments", no_source), 400, "missing_field")
+    expect_error(adjust_corn("T1", none, none, 5), 400, "bad_field")
+    expect_error(adjust_corn("T1", 2, 2, 5), 400, "bad_field")
+    expect_error(adjust_corn("T1", 2, 6, 5), 400, "bad_field")
+    expect_error(adjust_corn("T1", 2, 1, 0), 400, "bad_field")
+    expect_error(adjust_corn("T1", none, 1, 100_000_001), 400, "bad_field")
+    expect_error(adjust_corn("T1", 2, none, 101), 409, "duplicate_ticket")
+    expect_error(adjust_corn("A1", 2, none, 101), 409, "insufficient")
+    expect_error(adjust_corn("A1", 2, none, 1), 409, "uncovered")
+    expect adjust_corn("A1", 2, 1, 100).status() == 201
+    expect_error(load_corn("A1", "bob", 2, 100), 409, "duplicate_ticket")
+  })
+}
+
+test "one grain never covers another" {
+  with_server(() => {
+    _ = load_corn("T1", "bob", 2, 100)
+    wheat = `{"ticket":"A1","grain":"wheat","from_grade":null,"to_grade":1,"kg":500}`
+    expect client("op-ann").post("/adjustments", wheat).status() == 201
+    expect_error(adjust_corn("A2", 2, none, 1), 409, "uncovered")
   })
 }
