@@ -7,6 +7,7 @@ import server/auth
 import server/config
 import server/http
 import server/saved_state
+import ./action_routes
 import ./office { Office }
 import ./receipt_routes
 import ./state { database }
@@ -20,6 +21,7 @@ const host = "127.0.0.1"
 const store_options = saved_state.Options { idempotency_key_ttl: 0s }
 
 fn add_routes(edit router: http.Router<Text>) {
+  action_routes.add_routes(edit router)
   receipt_routes.add_routes(edit router)
   stock_routes.add_routes(edit router)
   ticket_routes.add_routes(edit router)

@@ -1,9 +1,10 @@
 // What each call does to the stored data. Each function makes its checks in the order of the spec's
 // list of failures, from line 8 on, and runs in one change to the store, which a refusal discards.
 import format
+import ./access { visible_receipt }
 import ./cover { Adjustment }
 import ./grain { Grain }
-import ./receipt { Receipt }
+import ./receipt { Receipt, Terms, check_party }
 import ./refusal { Refusal }
 import ./shrink { credited_kg }
 import ./state { State }
@@ -19,7 +20,7 @@ pub fn Office.take_load(
   id: TicketId,
   load: Load,
 ) -> Ticket {
-  @check_party(load.holder)
+  check_party(@callers, load.holder)
   if state.tickets.has(id) { fail Refusal.duplicate_ticket }
   net_kg = load.gross_kg - load.tare_kg
   kg = credited_kg(net_kg, load.moisture, load.grain.base_moisture)
@@ -55,8 +56,28 @@ pub fn Office.adjust(
   :adjustment(record)
 }
 
-fn Office.check_party(self, name: Str) {
-  if not @callers.has(name) { fail Refusal.unknown_party }
+// Each action returns the receipt as it leaves it.
+pub fn Office.pledge(
+  self,
+  edit state: State,
+  caller: Str,
+  id: Int,
+  terms: Terms,
+  lender: Str,
+) -> Receipt {
+  require lender != caller
+
+  var receipt = visible_receipt(state, caller, id)
+  receipt.pledge_to(caller, terms, lender, @callers)
+  state.receipts.put(id, receipt)
+  receipt
+}
+
+pub fn Office.release(self, edit state: State, caller: Str, id: Int, terms: Terms) -> Receipt {
+  var receipt = visible_receipt(state, caller, id)
+  receipt.release(caller, terms)
+  state.receipts.put(id, receipt)
+  receipt
 }
 
 // Saves a new receipt, and returns its id. None is ever deleted, so the count is the last id (R3).

@@ -1,18 +1,28 @@
-// A warehouse receipt.
+// A warehouse receipt, and the actions on it. Only this module can change one. Each action makes
+// its checks in the order of the spec's list of failures, from line 9 on.
 import server/store
-import ./grain { Amount, Grade, Grain, Weight }
+import ./grain { Amount, Grade, Grain }
+import ./refusal { Refusal }
+
+// What's left of an Amount.
+pub type Balance = Int where 0 <= it <= 100_000_000
 
 pub data Pledge { lender: Text, kg: Amount }
+
+// What every action's request gives: the version that the caller last saw, and the weight.
+pub data Terms { version: Int, kg: Amount }
 
 pub type Receipt {
   pub readonly grain: Grain,
   pub readonly grade: Grade,
   pub readonly holder: Text,
-  pub readonly kg: Weight,  // what's still owed
+  pub readonly kg: Balance,  // what's still owed
   pub readonly pledge: Pledge?,
   pub readonly version: Int,
   pub readonly parent: Int?,
 }
+  // Pledged grain is always there, and nobody is their own lender (P5, R12).
+  claim if @pledge is some(pledge) { pledge.kg <= @kg and pledge.lender != @holder }
 
 pub Receipt is store.Row
 
@@ -22,8 +32,70 @@ pub fn Receipt.new(grain: Grain, grade: Grade, holder: Str, kg: Amount) -> Recei
 
 pub fn Receipt.is_open(self) -> Bool { @kg > 0 }
 
-pub fn Receipt.pledged_kg(self) -> Weight { @pledge?.kg else 0 }
+pub fn Receipt.pledged_kg(self) -> Balance { @pledge?.kg else 0 }
 
 pub fn Receipt.is_pledged_to(self, name: Str) -> Bool {
   @pledge is some(pledge) and pledge.lender == name
+}
+
+// R12. `parties` is the names that a request may give.
+pub fn Receipt.pledge_to(edit self, caller: Str, terms: Terms, lender: Str, parties: Set<Text>) {
+  require lender != caller
+  claim succeeds
+    == (may_use(old self, caller, terms.version, terms.kg)
+      and parties.has(lender)
+      and (old @pledge is none or (old @pledge)?.lender == lender))
+  claim if succeeds {
+    @pledge?.lender == lender and @pledged_kg() == (old self).pledged_kg() + terms.kg
+  }
+
+  @check_holder(caller)
+  check_party(parties, lender)
+  @check_current(terms.version)
+  if @pledge is some(pledge) and pledge.lender != lender { fail Refusal.other_lender }
+  @check_free(terms.kg)
+  @pledge = Pledge { lender, kg: @pledged_kg() + terms.kg }
+  @version += 1
+}
+
+// R13.
+pub fn Receipt.release(edit self, caller: Str, terms: Terms) {
+  claim succeeds
+    == (old @pledge is some(pledge)
+      and pledge.lender == caller
+      and terms.version == old @version
+      and terms.kg <= pledge.kg)
+  claim if succeeds { @pledged_kg() == (old self).pledged_kg() - terms.kg }
+
+  if not @is_pledged_to(caller) { fail Refusal.forbidden }
+  @check_current(terms.version)
+  left = @pledged_kg() - terms.kg
+  if left < 0 { fail Refusal.insufficient }
+  @pledge = if left == 0 { none } else { Pledge { lender: caller, kg: left } }
+  @version += 1
+}
+
+// R9 to R11, from the receipt's fields alone, so that it shares nothing with the checks below.
+spec fn may_use(receipt: Receipt, caller: Str, version: Int, kg: Int) -> Bool {
+  caller == receipt.holder
+    and version == receipt.version
+    and kg <= receipt.kg - (receipt.pledge?.kg else 0)
+}
+
+pub fn check_party(parties: Set<Text>, name: Str) {
+  if not parties.has(name) { fail Refusal.unknown_party }
+}
+
+fn Receipt.check_holder(self, caller: Str) {
+  if caller != @holder { fail Refusal.forbidden }
+}
+
+fn Receipt.check_current(self, version: Int) {
+  if not @is_open() { fail Refusal.closed }
+  if version != @version { fail Refusal.stale_version }
+}
+
+fn Receipt.check_free(self, kg: Int) {
+  if kg > @kg { fail Refusal.insufficient }
+  if kg > @kg - @pledged_kg() { fail Refusal.pledged }
 }

@@ -12,7 +12,11 @@ pub table Refusal    | status: u16 {
   unknown_party      | 422
   duplicate_ticket   | 409
   zero_weight        | 422
+  closed             | 409
+  stale_version      | 409
+  other_lender       | 409
   insufficient       | 409
+  pledged            | 409
   uncovered          | 409
 }
 

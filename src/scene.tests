@@ -43,6 +43,16 @@ pub fn adjust_corn(ticket: Str, from_grade: Int?, to_grade: Int?, kg: Int) -> Re
   client("op-ann").post("/adjustments", body.finish())
 }
 
+pub fn pledge(caller: Str, id: Int, version: Int, kg: Int, lender: Str) -> Reply {
+  body = json.object().put("version", version).put("kg", kg).put("lender", lender)
+  client(caller).post("/receipts/{id}/pledge", body.finish())
+}
+
+pub fn release(caller: Str, id: Int, version: Int, kg: Int) -> Reply {
+  body = json.object().put("version", version).put("kg", kg)
+  client(caller).post("/receipts/{id}/release", body.finish())
+}
+
 // Returns the ids in a page of receipts, and its `next` as JSON.
 pub fn listed(caller: Str, query: Str = "") -> (List<Int>, Text) {
   page = client(caller).get("/receipts{query}")

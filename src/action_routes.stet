@@ -1,0 +1,51 @@
+// The routes that act on a receipt. Each reads its id `Later`, because a bad body is refused before
+// a malformed id.
+import settings { Given }
+import server/http { Later, Request, Response, SignedIn }
+import server/verbs { Verbs }
+import ./fields { Fields, valid }
+import ./grain { Amount }
+import ./office { Office }
+import ./receipt { Terms }
+import ./receipt_routes { ReceiptReply, read_id }
+import ./refusal { Refusal }
+import ./state { database }
+import ./wire { refusing }
+
+pub fn add_routes(edit router: http.Router<Text>) {
+  router.write("POST /receipts/:id/pledge", pledge)
+  router.write("POST /receipts/:id/release", release)
+}
+
+type Version = Int where 1 <= it <= 1_000_000_000_000_000
+
+fn read_terms(fields: Fields) -> Terms {
+  Terms {
+    version: valid(Version.of(fields.integer("version"))),
+    kg: valid(Amount.of(fields.integer("kg"))),
+  }
+}
+
+fn pledge(caller: SignedIn<Text>, request: Request, id: Later<Text>, body: http.Body) -> Response {
+  refusing(() => {
+    fields = Fields(body.bytes, ["version", "lender", "kg"])
+    (terms, lender) = (read_terms(fields), fields.text("lender"))
+    if lender == caller.id { fail Refusal.bad_field }
+    number = read_id(id.read())
+    database.write(request, caller, (state, tx) => refusing(() => {
+      receipt = Given<Office>.get().pledge(edit state, tx.user_id, number, terms, lender)
+      http.json_of(200, ReceiptReply(number, receipt))
+    }))
+  })
+}
+
+fn release(caller: SignedIn<Text>, request: Request, id: Later<Text>, body: http.Body) -> Response {
+  refusing(() => {
+    terms = read_terms(Fields(body.bytes, ["version", "kg"]))
+    number = read_id(id.read())
+    database.write(request, caller, (state, tx) => refusing(() => {
+      receipt = Given<Office>.get().release(edit state, tx.user_id, number, terms)
+      http.json_of(200, ReceiptReply(number, receipt))
+    }))
+  })
+}

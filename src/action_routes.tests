@@ -1,0 +1,93 @@
+import server/scenarios { kill, start }
+import ./scene { client, expect_error, expect_json, listed, load_corn, tokens_setting, with_server }
+
+with scenarios
+
+// Starts with receipt 1, for 100 kg of Bob's grade 2 corn.
+fn with_receipt(steps: fn()) {
+  with_server(() => {
+    expect load_corn("T1", "bob", 2, 100).status() == 201
+    steps()
+  })
+}
+
+test "pledges to one lender add up, and the lender sees the receipt until the last release" {
+  with_receipt(() => {
+    expect scene.pledge("bob", 1, 1, 60, "cy").int_at("pledged_kg") == 60
+    expect_json(scene.pledge("bob", 1, 2, 40, "cy"), 200, """
+      \{"id": 1, "grain": "corn", "grade": 2, "holder": "bob", "kg": 100, "pledged_kg": 100,
+      "lender": "cy", "status": "open", "version": 3, "parent": null}
+      """)
+    expect scene.release("cy", 1, 3, 99).text_at("lender") == "cy"
+    expect client("cy").get("/receipts/1").int_at("pledged_kg") == 1
+    expect listed("cy") == ([1], "null")
+
+    expect_json(scene.release("cy", 1, 4, 1), 200, """
+      \{"id": 1, "grain": "corn", "grade": 2, "holder": "bob", "kg": 100, "pledged_kg": 0,
+      "lender": null, "status": "open", "version": 5, "parent": null}
+      """)
+    expect_error(client("cy").get("/receipts/1"), 404, "not_found")
+    expect listed("cy") == ([], "null")
+    expect scene.pledge("bob", 1, 5, 1, "op-ann").text_at("lender") == "op-ann"
+  })
+}
+
+test "an action's body is judged before its id" {
+  with_server(() => {
+    for id in ["9", "x", "%ff", "a%2Fb"] {
+      path = "/receipts/{id}/release"
+      expect_error(client("bob").post(path, ""), 400, "bad_json")
+      expect_error(client("bob").post(path, `{"version":0}`), 400, "missing_field")
+      expect_error(client("bob").post(path, `{"version":0,"kg":1}`), 400, "bad_field")
+      expect_error(
+        client("bob").post(path, `{"version":1000000000000001,"kg":1}`),
+        400,
+        "bad_field",
+      )
+      expect_error(client("bob").post(path, `{"version":1e15,"kg":1e8}`), 404, "not_found")
+    }
+  })
+}
+
+test "a pledge's refusals come in the spec's order" {
+  with_receipt(() => {
+    _ = scene.pledge("bob", 1, 1, 60, "cy")
+    expect_error(scene.pledge("dee", 1, 1, 101, "dee"), 400, "bad_field")
+    expect_error(scene.pledge("dee", 1, 1, 101, "eve"), 404, "not_found")
+    expect_error(scene.pledge("cy", 1, 1, 101, "eve"), 403, "forbidden")
+    expect_error(scene.pledge("op-ann", 1, 1, 101, "eve"), 403, "forbidden")
+    expect_error(scene.pledge("bob", 1, 1, 101, "eve"), 422, "unknown_party")
+    expect_error(scene.pledge("bob", 1, 1, 101, "dee"), 409, "stale_version")
+    expect_error(scene.pledge("bob", 1, 2, 101, "dee"), 409, "other_lender")
+    expect_error(scene.pledge("bob", 1, 2, 101, "cy"), 409, "insufficient")
+    expect_error(scene.pledge("bob", 1, 2, 41, "cy"), 409, "pledged")
+  })
+}
+
+test "a release's refusals come in the spec's order" {
+  with_receipt(() => {
+    expect_error(scene.release("bob", 1, 1, 1), 403, "forbidden")
+    _ = scene.pledge("bob", 1, 1, 60, "cy")
+    expect_error(scene.release("dee", 1, 3, 61), 404, "not_found")
+    expect_error(scene.release("bob", 1, 3, 61), 403, "forbidden")
+    expect_error(scene.release("op-ann", 1, 3, 61), 403, "forbidden")
+    expect_error(scene.release("cy", 1, 3, 61), 409, "stale_version")
+    expect_error(scene.release("cy", 1, 2, 61), 409, "insufficient")
+  })
+}
+
+test "a name that's dropped keeps its pledges, but can't be named" {
+  with_receipt(() => {
+    _ = scene.pledge("bob", 1, 1, 60, "cy")
+    kill()
+    start([tokens_setting(["op-ann", "bob"])])
+    expect client("bob").get("/receipts/1").text_at("lender") == "cy"
+    expect_error(scene.pledge("bob", 1, 2, 1, "cy"), 422, "unknown_party")
+    expect_error(scene.release("cy", 1, 2, 60), 401, "unauthorized")
+
+    kill()
+    start([tokens_setting(["op-ann", "cy"])])
+    expect_error(load_corn("T2", "bob", 1, 5), 422, "unknown_party")
+    expect scene.release("cy", 1, 2, 60).text_at("holder") == "bob"
+  })
+}
