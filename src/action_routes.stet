@@ -1,5 +1,7 @@
 // The routes that act on a receipt. Each reads its id `Later`, because a bad body is refused before
 // a malformed id.
+import format
+import json { Json }
 import settings { Given }
 import server/http { Later, Request, Response, SignedIn }
 import server/verbs { Verbs }
@@ -15,6 +17,7 @@ import ./wire { refusing }
 pub fn add_routes(edit router: http.Router<Text>) {
   router.write("POST /receipts/:id/pledge", pledge)
   router.write("POST /receipts/:id/release", release)
+  router.write("POST /receipts/:id/transfer", transfer)
 }
 
 type Version = Int where 1 <= it <= 1_000_000_000_000_000
@@ -46,6 +49,29 @@ fn release(caller: SignedIn<Text>, request: Request, id: Later<Text>, body: http
     database.write(request, caller, (state, tx) => refusing(() => {
       receipt = Given<Office>.get().release(edit state, tx.user_id, number, terms)
       http.json_of(200, ReceiptReply(number, receipt))
+    }))
+  })
+}
+
+data TransferReply is Json { receipt: format.Flat<ReceiptReply>, new_receipt: Int }
+
+fn transfer(
+  caller: SignedIn<Text>,
+  request: Request,
+  id: Later<Text>,
+  body: http.Body,
+) -> Response {
+  refusing(() => {
+    fields = Fields(body.bytes, ["version", "to", "kg"])
+    (terms, to) = (read_terms(fields), fields.text("to"))
+    number = read_id(id.read())
+    database.write(request, caller, (state, tx) => refusing(() => {
+      (receipt, new_receipt) =
+        Given<Office>.get().transfer(edit state, tx.user_id, number, terms, to)
+      http.json_of(200, TransferReply {
+        receipt: format.Flat(ReceiptReply(number, receipt)),
+        new_receipt,
+      })
     }))
   })
 }

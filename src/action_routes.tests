@@ -91,3 +91,43 @@ test "a name that's dropped keeps its pledges, but can't be named" {
     expect scene.release("cy", 1, 2, 60).text_at("holder") == "bob"
   })
 }
+
+test "a transfer issues a new receipt, and leaves the pledge on the old one" {
+  with_receipt(() => {
+    _ = scene.pledge("bob", 1, 1, 60, "cy")
+    expect_json(scene.transfer("bob", 1, 2, 40, "dee"), 200, """
+      \{"id": 1, "grain": "corn", "grade": 2, "holder": "bob", "kg": 60, "pledged_kg": 60,
+      "lender": "cy", "status": "open", "version": 3, "parent": null, "new_receipt": 2}
+      """)
+    expect_json(client("dee").get("/receipts/2"), 200, """
+      \{"id": 2, "grain": "corn", "grade": 2, "holder": "dee", "kg": 40, "pledged_kg": 0,
+      "lender": null, "status": "open", "version": 1, "parent": 1}
+      """)
+    expect_error(client("bob").get("/receipts/2"), 404, "not_found")
+    expect client("bob").get("/stock/corn").json_at("outstanding") == "[0,100,0,0,0]"
+  })
+}
+
+test "a receipt that's transferred whole is closed, and is still listed" {
+  with_receipt(() => {
+    expect scene.transfer("bob", 1, 1, 100, "bob").text_at("status") == "closed"
+    expect listed("bob") == ([1, 2], "null")
+    expect_error(scene.transfer("bob", 1, 1, 100, "eve"), 422, "unknown_party")
+    expect_error(scene.transfer("bob", 1, 1, 100, "bob"), 409, "closed")
+    expect_error(scene.pledge("bob", 1, 1, 1, "cy"), 409, "closed")
+    expect_error(scene.release("bob", 1, 2, 1), 403, "forbidden")
+  })
+}
+
+test "a transfer's refusals come in the spec's order" {
+  with_receipt(() => {
+    _ = scene.pledge("bob", 1, 1, 60, "cy")
+    expect_error(scene.transfer("dee", 1, 1, 101, "eve"), 404, "not_found")
+    expect_error(scene.transfer("cy", 1, 1, 101, "eve"), 403, "forbidden")
+    expect_error(scene.transfer("op-ann", 1, 1, 101, "eve"), 403, "forbidden")
+    expect_error(scene.transfer("bob", 1, 1, 101, ""), 422, "unknown_party")
+    expect_error(scene.transfer("bob", 1, 1, 101, "cy"), 409, "stale_version")
+    expect_error(scene.transfer("bob", 1, 2, 101, "cy"), 409, "insufficient")
+    expect_error(scene.transfer("bob", 1, 2, 41, "cy"), 409, "pledged")
+  })
+}

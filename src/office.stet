@@ -80,6 +80,21 @@ pub fn Office.release(self, edit state: State, caller: Str, id: Int, terms: Term
   receipt
 }
 
+// Also returns the new receipt's id.
+pub fn Office.transfer(
+  self,
+  edit state: State,
+  caller: Str,
+  id: Int,
+  terms: Terms,
+  to: Str,
+) -> (Receipt, Int) {
+  var receipt = visible_receipt(state, caller, id)
+  part = receipt.transfer(id, caller, terms, to, @callers)
+  state.receipts.put(id, receipt)
+  (receipt, issue(edit state, part))
+}
+
 // Saves a new receipt, and returns its id. None is ever deleted, so the count is the last id (R3).
 fn issue(edit state: State, take receipt: Receipt) -> Int {
   id = state.receipts.size() + 1

@@ -75,6 +75,29 @@ pub fn Receipt.release(edit self, caller: Str, terms: Terms) {
   @version += 1
 }
 
+// R14. Returns the new receipt, whose parent is this one's `id`.
+pub fn Receipt.transfer(
+  edit self,
+  id: Int,
+  caller: Str,
+  terms: Terms,
+  to: Str,
+  parties: Set<Text>,
+) -> Receipt {
+  claim succeeds == (may_use(old self, caller, terms.version, terms.kg) and parties.has(to))
+  claim if succeeds {
+    result.holder == to and result.kg == terms.kg and @kg + result.kg == old @kg
+  }
+
+  @check_holder(caller)
+  check_party(parties, to)
+  @check_current(terms.version)
+  @check_free(terms.kg)
+  @kg -= terms.kg
+  @version += 1
+  Receipt { ..Receipt(@grain, @grade, to, terms.kg), parent: id }
+}
+
 // R9 to R11, from the receipt's fields alone, so that it shares nothing with the checks below.
 spec fn may_use(receipt: Receipt, caller: Str, version: Int, kg: Int) -> Bool {
   caller == receipt.holder

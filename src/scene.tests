@@ -53,6 +53,11 @@ pub fn release(caller: Str, id: Int, version: Int, kg: Int) -> Reply {
   client(caller).post("/receipts/{id}/release", body.finish())
 }
 
+pub fn transfer(caller: Str, id: Int, version: Int, kg: Int, to: Str) -> Reply {
+  body = json.object().put("version", version).put("kg", kg).put("to", to)
+  client(caller).post("/receipts/{id}/transfer", body.finish())
+}
+
 // Returns the ids in a page of receipts, and its `next` as JSON.
 pub fn listed(caller: Str, query: Str = "") -> (List<Int>, Text) {
   page = client(caller).get("/receipts{query}")
