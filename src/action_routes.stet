@@ -6,7 +6,7 @@ import settings { Given }
 import server/http { Later, Request, Response, SignedIn }
 import server/verbs { Verbs }
 import ./fields { Fields, valid }
-import ./grain { Amount }
+import ./grain { Amount, GradeList }
 import ./office { Office }
 import ./receipt { Terms }
 import ./receipt_routes { ReceiptReply, read_id }
@@ -18,6 +18,7 @@ pub fn add_routes(edit router: http.Router<Text>) {
   router.write("POST /receipts/:id/pledge", pledge)
   router.write("POST /receipts/:id/release", release)
   router.write("POST /receipts/:id/transfer", transfer)
+  router.write("POST /receipts/:id/withdraw", withdraw)
 }
 
 type Version = Int where 1 <= it <= 1_000_000_000_000_000
@@ -71,6 +72,27 @@ fn transfer(
       http.json_of(200, TransferReply {
         receipt: format.Flat(ReceiptReply(number, receipt)),
         new_receipt,
+      })
+    }))
+  })
+}
+
+data WithdrawalReply is Json { receipt: format.Flat<ReceiptReply>, drawn: GradeList }
+
+fn withdraw(
+  caller: SignedIn<Text>,
+  request: Request,
+  id: Later<Text>,
+  body: http.Body,
+) -> Response {
+  refusing(() => {
+    terms = read_terms(Fields(body.bytes, ["version", "kg"]))
+    number = read_id(id.read())
+    database.write(request, caller, (state, tx) => refusing(() => {
+      (receipt, drawn) = Given<Office>.get().withdraw(edit state, tx.user_id, number, terms)
+      http.json_of(200, WithdrawalReply {
+        receipt: format.Flat(ReceiptReply(number, receipt)),
+        drawn,
       })
     }))
   })

@@ -131,3 +131,31 @@ test "a transfer's refusals come in the spec's order" {
     expect_error(scene.transfer("bob", 1, 2, 41, "cy"), 409, "pledged")
   })
 }
+
+test "a withdrawal ships the grain, and the last one closes the receipt" {
+  with_receipt(() => {
+    _ = scene.adjust_corn("A1", 2, 1, 30)
+    expect scene.withdraw("bob", 1, 1, 60).json_at("drawn") == "[0,60,0,0,0]"
+    expect_json(scene.withdraw("bob", 1, 2, 40), 200, """
+      \{"id": 1, "grain": "corn", "grade": 2, "holder": "bob", "kg": 0, "pledged_kg": 0,
+      "lender": null, "status": "closed", "version": 3, "parent": null, "drawn": [30, 10, 0, 0, 0]}
+      """)
+    expect_error(scene.withdraw("bob", 1, 2, 40), 409, "closed")
+    expect_json(client("cy").get("/stock/corn"), 200, """
+      \{"grain": "corn", "stock": [0, 0, 0, 0, 0], "outstanding": [0, 0, 0, 0, 0],
+      "received_kg": 100, "shipped_kg": 100}
+      """)
+  })
+}
+
+test "a withdrawal's refusals come in the spec's order" {
+  with_receipt(() => {
+    _ = scene.pledge("bob", 1, 1, 60, "cy")
+    expect_error(scene.withdraw("dee", 1, 1, 101), 404, "not_found")
+    expect_error(scene.withdraw("cy", 1, 1, 101), 403, "forbidden")
+    expect_error(scene.withdraw("op-ann", 1, 1, 101), 403, "forbidden")
+    expect_error(scene.withdraw("bob", 1, 1, 101), 409, "stale_version")
+    expect_error(scene.withdraw("bob", 1, 2, 101), 409, "insufficient")
+    expect_error(scene.withdraw("bob", 1, 2, 41), 409, "pledged")
+  })
+}

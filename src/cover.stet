@@ -1,6 +1,6 @@
 // Whether the stock covers the receipts (R5), and the changes to stock that keep it so.
 import json { Json }
-import ./grain { Amount, Grade, GradeList }
+import ./grain { Amount, Grade, GradeList, Weight }
 import ./refusal { Verdict }
 
 pub fn is_covered(stock: GradeList, outstanding: GradeList) -> Bool {
@@ -74,4 +74,35 @@ spec fn gain(change: Adjustment, grade: Grade) -> Int {
   } else {
     0
   }
+}
+
+// Returns how much of each grade a withdrawal takes (R15).
+pub fn draw(stock: GradeList, outstanding: GradeList, grade: Grade, kg: Weight) -> GradeList {
+  require is_covered(stock, outstanding), kg <= outstanding[grade - 1]
+
+  // P3.
+  claim result.sum() == kg
+  claim every at in 0..5 { result[at] <= stock[at] }
+  claim every worse in grade..5 { result[worse] == 0 }
+  claim covers(
+    range_list(0, 5).map(at => stock[at] - result[at]),
+    range_list(0, 5).map(at => outstanding[at] - if at == grade - 1 { kg } else { 0 }),
+  )
+
+  // A better grade is only touched once those between it and the receipt's own are used up.
+  claim every better in 0..grade {
+    every at in better + 1..grade {
+      if result[better] > 0 { result[at] == stock[at] }
+    }
+  }
+
+  claim never panics
+
+  var drawn: GradeList = [0; 5], left = kg
+  for at in reverse 0..grade {
+    drawn[at] = min(left, stock[at])
+    left -= drawn[at]
+  }
+
+  drawn
 }

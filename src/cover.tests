@@ -24,3 +24,10 @@ test "an adjustment adds exactly to the largest stock that the limits allow" {
   incoming = Adjustment { from_grade: none, to_grade: 1, kg: 100_000_000 }
   expect adjust([99_999_900_000_001, 0, 0, 0, 0], [0; 5], incoming).1[0] == 100_000_000_000_001
 }
+
+test "a withdrawal takes its own grade, then each better one in turn, and never a worse one" {
+  (stock, owed) = ([Size(10), 10, 0, 10, 10], [Size(0), 0, 0, 30, 0])
+  expect draw(stock, owed, 4, 10) == [0, 0, 0, 10, 0]
+  expect draw(stock, owed, 4, 11) == [0, 1, 0, 10, 0]
+  expect draw(stock, owed, 4, 30) == [10, 10, 0, 10, 0]
+}

@@ -1,6 +1,6 @@
 // The books for one grain: what's stored, and what's owed on receipts.
 import server/store
-import ./cover { Adjustment, adjust, is_covered }
+import ./cover { Adjustment, adjust, draw, is_covered }
 import ./grain { Amount, Grade, GradeList, Weight }
 
 pub type Ledger {
@@ -31,4 +31,15 @@ pub fn Ledger.adjust(edit self, change: Adjustment) {
   @stock = stock
   if change.from_grade is none { @received_kg += change.kg }
   if change.to_grade is none { @shipped_kg += change.kg }
+}
+
+// Ships grain that's owed on a receipt of this grade, and returns what was drawn (R15).
+pub fn Ledger.withdraw(edit self, grade: Grade, kg: Amount) -> GradeList {
+  require kg <= @outstanding[grade - 1]
+
+  drawn = draw(@stock, @outstanding, grade, kg)
+  for at in 0..5 { @stock[at] -= drawn[at] }
+  @outstanding[grade - 1] -= kg
+  @shipped_kg += kg
+  drawn
 }

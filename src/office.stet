@@ -3,7 +3,7 @@
 import format
 import ./access { visible_receipt }
 import ./cover { Adjustment }
-import ./grain { Grain }
+import ./grain { GradeList, Grain }
 import ./receipt { Receipt, Terms, check_party }
 import ./refusal { Refusal }
 import ./shrink { credited_kg }
@@ -93,6 +93,20 @@ pub fn Office.transfer(
   part = receipt.transfer(id, caller, terms, to, @callers)
   state.receipts.put(id, receipt)
   (receipt, issue(edit state, part))
+}
+
+// Also returns what was drawn.
+pub fn Office.withdraw(
+  self,
+  edit state: State,
+  caller: Str,
+  id: Int,
+  terms: Terms,
+) -> (Receipt, GradeList) {
+  var receipt = visible_receipt(state, caller, id)
+  receipt.withdraw(caller, terms)
+  state.receipts.put(id, receipt)
+  (receipt, state.edit_ledger(receipt.grain, ledger => ledger.withdraw(receipt.grade, terms.kg)))
 }
 
 // Saves a new receipt, and returns its id. None is ever deleted, so the count is the last id (R3).

@@ -98,6 +98,27 @@ pub fn Receipt.transfer(
   Receipt { ..Receipt(@grain, @grade, to, terms.kg), parent: id }
 }
 
+// Succeeds if the withdrawal is allowed, and otherwise fails with its refusal.
+pub fn Receipt.check_withdrawal(self, caller: Str, version: Int, kg: Int) {
+  require kg > 0
+  claim succeeds == may_use(self, caller, version, kg)  // P4
+  claim never panics
+
+  @check_holder(caller)
+  @check_current(version)
+  @check_free(kg)
+}
+
+// The receipt's part of R15.
+pub fn Receipt.withdraw(edit self, caller: Str, terms: Terms) {
+  claim succeeds == may_use(old self, caller, terms.version, terms.kg)
+  claim if succeeds { @kg == old @kg - terms.kg }
+
+  @check_withdrawal(caller, terms.version, terms.kg)
+  @kg -= terms.kg
+  @version += 1
+}
+
 // R9 to R11, from the receipt's fields alone, so that it shares nothing with the checks below.
 spec fn may_use(receipt: Receipt, caller: Str, version: Int, kg: Int) -> Bool {
   caller == receipt.holder

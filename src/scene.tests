@@ -58,6 +58,11 @@ pub fn transfer(caller: Str, id: Int, version: Int, kg: Int, to: Str) -> Reply {
   client(caller).post("/receipts/{id}/transfer", body.finish())
 }
 
+pub fn withdraw(caller: Str, id: Int, version: Int, kg: Int) -> Reply {
+  body = json.object().put("version", version).put("kg", kg)
+  client(caller).post("/receipts/{id}/withdraw", body.finish())
+}
+
 // Returns the ids in a page of receipts, and its `next` as JSON.
 pub fn listed(caller: Str, query: Str = "") -> (List<Int>, Text) {
   page = client(caller).get("/receipts{query}")

@@ -28,10 +28,15 @@ ReceiptIndexes is store.Indexes<Int, Receipt> {
 // A grain has no row until some of it first comes in.
 pub fn State.ledger(self, grain: Grain) -> Ledger { @ledgers.get(grain.name) else Ledger() }
 
-pub fn State.edit_ledger<E>(edit self, grain: Grain, change: fn(edit Ledger) fails E) {
+pub fn State.edit_ledger<R: Owned, E>(
+  edit self,
+  grain: Grain,
+  change: fn(edit Ledger) -> R fails E,
+) -> R {
   var ledger = @ledger(grain)
-  change(edit ledger)
+  outcome = change(edit ledger)
   @ledgers.put(grain.name, ledger)
+  outcome
 }
 
 pub State is saved_state.Stored {

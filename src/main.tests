@@ -1,0 +1,60 @@
+import server/scenarios { kill, start }
+import ./scene {
+  adjust_corn, client, expect_error, expect_json, pledge, release, transfer, with_server, withdraw,
+}
+
+with scenarios
+
+test "the spec's example" {
+  with_server(() => {
+    load = client("op-ann").post(
+      "/loads",
+      """
+        \{"ticket": "T1", "holder": "bob", "grain": "corn", "grade": 2, "gross_kg": 30000,
+        "tare_kg": 10000, "moisture": 200}
+        """,
+    )
+    expect_json(load, 201, """
+      \{"ticket": "T1", "holder": "bob", "grain": "corn", "grade": 2, "gross_kg": 30000,
+      "tare_kg": 10000, "moisture": 200, "kind": "load", "operator": "op-ann", "net_kg": 20000,
+      "shrink_kg": 1066, "kg": 18934, "receipt": 1}
+      """)
+    expect_json(adjust_corn("A1", none, 1, 5000), 201, """
+      \{"ticket": "A1", "grain": "corn", "from_grade": null, "to_grade": 1, "kg": 5000,
+      "kind": "adjustment", "operator": "op-ann"}
+      """)
+    expect_json(adjust_corn("A2", 2, 3, 4000), 201, """
+      \{"ticket": "A2", "grain": "corn", "from_grade": 2, "to_grade": 3, "kg": 4000,
+      "kind": "adjustment", "operator": "op-ann"}
+      """)
+    expect_error(adjust_corn("A3", 1, none, 1001), 409, "uncovered")
+
+    expect_bobs(pledge("bob", 1, 1, 10_000, "cy"), `"kg": 18934, "pledged_kg": 10000, "version": 2`)
+    expect_error(withdraw("bob", 1, 2, 8935), 409, "pledged")
+    expect_error(release("op-ann", 1, 2, 7000), 403, "forbidden")
+    expect_bobs(release("cy", 1, 2, 7000), `"kg": 18934, "pledged_kg": 3000, "version": 3`)
+    expect_bobs(
+      withdraw("bob", 1, 3, 15_000),
+      `"kg": 3934, "pledged_kg": 3000, "version": 4, "drawn": [66, 14934, 0, 0, 0]`,
+    )
+
+    kill()
+    start([])
+    expect_bobs(
+      transfer("bob", 1, 4, 934, "cy"),
+      `"kg": 3000, "pledged_kg": 3000, "version": 5, "new_receipt": 2`,
+    )
+    expect_json(client("cy").get("/stock/corn"), 200, """
+      \{"grain": "corn", "stock": [4934, 0, 4000, 0, 0], "outstanding": [0, 3934, 0, 0, 0],
+      "received_kg": 23934, "shipped_kg": 15000}
+      """)
+  })
+}
+
+// Expects the example's receipt, with these fields beside the ones that stay the same.
+fn expect_bobs(reply: scenarios.Reply, fields: Str) {
+  expect_json(reply, 200, """
+    \{"id": 1, "grain": "corn", "grade": 2, "holder": "bob", "lender": "cy", "status": "open",
+    "parent": null, {fields}}
+    """)
+}
