@@ -8,7 +8,7 @@ import server/config
 import server/http
 import server/saved_state
 import ./action_routes
-import ./office { Office }
+import ./office { Limits, Office }
 import ./receipt_routes
 import ./state { database }
 import ./stock_routes
@@ -27,11 +27,13 @@ fn add_routes(edit router: http.Router<Text>) {
   ticket_routes.add_routes(edit router)
 }
 
-pub fn main() {
+pub fn main() { serve(Limits {}) }
+
+pub fn serve(limits: Limits) {
   system.private_file_modes()  // so that this machine's other users can't read what it saves
   port = settings.port("PORT") else 8080
   tokens = config.tokens_from_env("TOKENS")
-  office = Office { callers: Set.of(tokens.names()) }
+  office = Office { callers: Set.of(tokens.names()), limits }
   http_config = http.Config { max_body: wire.max_body }
 
   // Check the settings first, since opening the data may upgrade it, and that can't be undone.

@@ -10,8 +10,15 @@ import ./shrink { credited_kg }
 import ./state { State }
 import ./ticket { AdjustmentRecord, Load, LoadRecord, Ticket, TicketId }
 
+// The defaults are the spec's. Tests pass smaller ones.
+pub data Limits {
+  tickets: Size = 1_000_000,
+  receipts: Size = 1_000_000,
+  open_receipts_per_holder: Size = 10_000,
+}
+
 // `callers` is the names in TOKENS.
-pub data Office { callers: Set<Text> }
+pub data Office { callers: Set<Text>, limits: Limits }
 
 pub fn Office.take_load(
   self,
@@ -27,7 +34,7 @@ pub fn Office.take_load(
   if kg == 0 { fail Refusal.zero_weight }
 
   state.edit_ledger(load.grain, ledger => ledger.receive(load.grade, kg))
-  receipt = issue(edit state, Receipt(load.grain, load.grade, load.holder, kg))
+  receipt = @issue(edit state, Receipt(load.grain, load.grade, load.holder, kg))
   record = LoadRecord {
     load: format.Flat(load),
     operator,
@@ -37,8 +44,7 @@ pub fn Office.take_load(
     receipt,
   }
 
-  state.tickets.insert(id, :load(record))
-  :load(record)
+  @file(edit state, id, :load(record))
 }
 
 pub fn Office.adjust(
@@ -52,8 +58,7 @@ pub fn Office.adjust(
   if state.tickets.has(id) { fail Refusal.duplicate_ticket }
   state.edit_ledger(grain, ledger => ledger.adjust(change))
   record = AdjustmentRecord { grain, change: format.Flat(change), operator }
-  state.tickets.insert(id, :adjustment(record))
-  :adjustment(record)
+  @file(edit state, id, :adjustment(record))
 }
 
 // Each action returns the receipt as it leaves it.
@@ -92,7 +97,7 @@ pub fn Office.transfer(
   var receipt = visible_receipt(state, caller, id)
   part = receipt.transfer(id, caller, terms, to, @callers)
   state.receipts.put(id, receipt)
-  (receipt, issue(edit state, part))
+  (receipt, @issue(edit state, part))
 }
 
 // Also returns what was drawn.
@@ -110,8 +115,21 @@ pub fn Office.withdraw(
 }
 
 // Saves a new receipt, and returns its id. None is ever deleted, so the count is the last id (R3).
-fn issue(edit state: State, take receipt: Receipt) -> Int {
+// A transfer saves the old receipt first, so that closing it makes room for the new one.
+fn Office.issue(self, edit state: State, take receipt: Receipt) -> Int {
   id = state.receipts.size() + 1
+  held = state.receipts.count_by(it => it.open_holder, receipt.holder)
+  if id > @limits.receipts or held >= @limits.open_receipts_per_holder {
+    fail Refusal.limit_reached
+  }
+
   state.receipts.insert(id, receipt)
   id
+}
+
+// Saves a new ticket, and returns it.
+fn Office.file(self, edit state: State, id: TicketId, take ticket: Ticket) -> Ticket {
+  if state.tickets.size() >= @limits.tickets { fail Refusal.limit_reached }
+  state.tickets.insert(id, ticket)
+  ticket
 }

@@ -18,6 +18,7 @@ pub table Refusal    | status: u16 {
   insufficient       | 409
   pledged            | 409
   uncovered          | 409
+  limit_reached      | 409
 }
 
 pub type Verdict = allowed | refused(Refusal)

@@ -2,6 +2,7 @@
 import json
 import server/scenarios { Reply, TestClient, as_user }
 import ./main
+import ./office { Limits }
 
 fn token_of(name: Str) -> Text { "{name}-0123456789abcdef" }
 
@@ -11,6 +12,17 @@ pub fn tokens_setting(names: [Str]) -> Text {
 
 pub fn with_server(scene: fn()) {
   scenarios.run(main.main, settings: [tokens_setting(["op-ann", "bob", "cy", "dee"])], scene)
+}
+
+pub fn with_limited_server(limits: Limits, scene: fn()) {
+  scenarios.run(
+    () => {
+      main.serve(limits)
+      0
+    },
+    settings: [tokens_setting(["op-ann", "bob", "cy", "dee"])],
+    scene,
+  )
 }
 
 pub fn client(name: Str) -> TestClient {

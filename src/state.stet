@@ -16,12 +16,16 @@ pub State is store.Tables
 
 pub const database = saved_state.Database<State>.new()
 
-pub data ReceiptIndexes { party: store.Index<Text> }  // its holder, and its lender if it has one
+pub data ReceiptIndexes {
+  party: store.Index<Text>,        // its holder, and its lender if it has one
+  open_holder: store.Index<Text>,  // its holder, while it's open
+}
 
 ReceiptIndexes is store.Indexes<Int, Receipt> {
   fn add_keys(edit self, _id: Int, receipt: Receipt) {
     @party.add(receipt.holder)
     if receipt.pledge is some(pledge) { @party.add(pledge.lender) }
+    if receipt.is_open() { @open_holder.add(receipt.holder) }
   }
 }
 
