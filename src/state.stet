@@ -1,7 +1,7 @@
 // The stored data, and the rules that every change to it has to follow.
 import server/saved_state { Tx }
 import server/store
-import ./grain { Grain }
+import ./grain { Grade, Grain }
 import ./ledger { Ledger }
 import ./receipt { Receipt }
 import ./ticket { Ticket }
@@ -44,5 +44,67 @@ pub fn State.edit_ledger<R: Owned, E>(
 }
 
 pub State is saved_state.Stored {
-  fn rules(_before: State, _after: State, edit _tx: Tx) {}
+  // These run after every change, and `stet prove` shows that no route can break one. The claims on
+  // Ledger and Receipt have the rules about a single row.
+  fn rules(before: State, after: State, edit tx: Tx) {
+    State { ledgers: _, tickets, receipts } = after
+
+    owed_adds_up = Grain.all.all(grain => {
+      (was, now) = (before.ledger(grain).outstanding, after.ledger(grain).outstanding)
+      grades.all(grade => {
+        receipts.total_change(before.receipts, receipt => owed_on(receipt, grain, grade))
+          == i128(now[grade - 1]) - i128(was[grade - 1])
+      })
+    })
+
+    kept_totals = tx.keeps_rule("what's outstanding is what the receipts say", owed_adds_up)
+    proved require kept_totals
+
+    pledges_stay = receipts.all_changes(before.receipts, (_, was, now) => {
+      pledge = was?.pledge else return true
+      pledge.lender == tx.user_id
+        or (now?.pledge is some(kept) and kept.lender == pledge.lender and kept.kg >= pledge.kg)
+    })
+
+    kept_pledges = tx.keeps_rule("only its lender lowers a pledge", pledges_stay)
+    proved require kept_pledges
+
+    holders_decide = receipts.all_changes(before.receipts, (_, old_row, new_row) => {
+      (some(was), some(now)) = (old_row, new_row) else return true
+      was.holder == tx.user_id or is_release(was, now)
+    })
+
+    kept_grain = tx.keeps_rule("only its holder spends or pledges a receipt", holders_decide)
+    proved require kept_grain
+
+    receipts_stay = receipts.all_changes(before.receipts, (_, old_row, new_row) => {
+      now = new_row else return false
+      was = old_row else return now.version == 1 and now.pledge is none
+      is_next_version(was, now)
+    })
+
+    kept_receipts = tx.keeps_rule("a receipt only moves on to its next version", receipts_stay)
+    proved require kept_receipts
+
+    tickets_stay = tickets.all_old_rows(before.tickets, _ => false)
+    kept_tickets = tx.keeps_rule("a ticket is never changed or deleted", tickets_stay)
+    proved require kept_tickets
+  }
+}
+
+const grades: [Grade; 5] = [1, 2, 3, 4, 5]
+
+fn owed_on(receipt: Receipt, grain: Grain, grade: Grade) -> Int {
+  if receipt.grain == grain and receipt.grade == grade { receipt.kg } else { 0 }
+}
+
+fn is_release(was: Receipt, now: Receipt) -> Bool {
+  now.kg == was.kg and now.pledged_kg() < was.pledged_kg()
+}
+
+fn is_next_version(was: Receipt, now: Receipt) -> Bool {
+  now.version - 1 == was.version
+    and now.kg <= was.kg
+    and (now.grain, now.grade, now.parent) == (was.grain, was.grade, was.parent)
+    and now.holder == was.holder
 }
