@@ -1,0 +1,122 @@
+// Makes the same random calls on the server and on the model, and compares them after each (P5).
+import json
+import random { Rng }
+import server/scenarios { Reply, kill, start }
+import ./model { Action, Books, Load, Model, Move, Paper, Verb, callers }
+import ./scene { client, with_server }
+
+with scenarios
+
+test "the server agrees with the model" (seed: u64) {
+  set_time_limit(120s)
+  with_server(() => _ = compare(seed, 25))
+}
+
+test "they agree over a long run, which meets every outcome" {
+  set_time_limit(120s)
+  with_server(() => {
+    expect compare(2027, 500).keys().sorted().join(" ")
+      == "bad_field closed duplicate_ticket forbidden "
+        + "insufficient not_found ok other_lender pledged stale_version uncovered unknown_party zero_weight"
+  })
+}
+
+// Returns the outcomes that were met.
+fn compare(seed: u64, calls: Int) -> Set<Text> {
+  var rng = random.new(seed), plain = Model(), outcomes = Set<Text>()
+  for step in 0..calls {
+    ticket = "T{if rng.below(8) == 0 { rng.below(step + 1) } else { step }}"
+    grain = if rng.below(3) > 0 { "corn" } else { pick(edit rng, ["wheat", "soybeans"]) }
+    (reply, outcome) = match rng.below(10) {
+      0 | 1 => {
+        load = random_load(edit rng, ticket, grain)
+        (client("op-ann").post("/loads", json.encode(load)), plain.load(load))
+      }
+      2 | 3 => {
+        (from_grade, to_grade) = (random_grade(edit rng), random_grade(edit rng))
+        move = Move { ticket, grain, from_grade, to_grade, kg: 1 + rng.below(8) }
+        (client("op-ann").post("/adjustments", json.encode(move)), plain.adjust(move))
+      }
+      else => {
+        action = random_action(edit rng, plain.papers)
+        (send(action), plain.act(action))
+      }
+    }
+
+    expect outcome == if reply.status() < 300 { "ok" } else { reply.text_at("error") }
+    outcomes.add(outcome)
+    if rng.below(50) == 0 {
+      kill()
+      start([])
+    }
+
+    expect_same(plain, pick(edit rng, callers))
+  }
+
+  outcomes
+}
+
+fn expect_same(plain: Model, viewer: Str) {
+  for grain in ["corn", "wheat", "soybeans"] {
+    books = json.decode<Books>(client(viewer).get("/stock/{grain}").body)
+    expect books == plain.books(grain)
+    expect books.is_covered() and books.stock.sum() == books.received_kg - books.shipped_kg
+  }
+
+  papers = json.decode<List<Paper>>(client(viewer).get("/receipts?limit=500").json_at("receipts"))
+  expect papers == plain.papers.filter(paper => paper.is_visible_to(viewer))
+  expect papers.all(paper => 0 <= paper.pledged_kg <= paper.kg)
+}
+
+fn send(action: Action) -> Reply {
+  body = json.object()
+    .put("version", action.version)
+    .put("kg", action.kg)
+    .put("lender", action.party)
+    .put("to", action.party)
+  client(action.caller).post("/receipts/{action.id}/{action.verb.name}", body.finish())
+}
+
+fn pick<T: Copy + Owned>(edit rng: Rng, choices: [T]) -> T { choices[rng.below(choices.size)] }
+
+fn random_grade(edit rng: Rng) -> Int? {
+  grade = rng.below(6)
+  if grade == 0 { none } else { grade }
+}
+
+fn random_party(edit rng: Rng) -> Text {
+  if rng.below(12) == 0 { "eve" } else { pick(edit rng, callers) }
+}
+
+// The weights are small, so that calls often land on a boundary.
+fn random_load(edit rng: Rng, ticket: Str, grain: Str) -> Load {
+  tare_kg = rng.below(3)
+  Load {
+    ticket,
+    holder: random_party(edit rng),
+    grain,
+    grade: 1 + rng.below(5),
+    gross_kg: tare_kg + 1 + rng.below(16),
+    tare_kg,
+    moisture: rng.below(401),
+  }
+}
+
+// Each part is usually right, so that most actions get past the early refusals.
+fn random_action(edit rng: Rng, papers: [Paper]) -> Action {
+  id = max(papers.size + 1 - rng.below(6), 1)
+  var action = Action {
+    caller: pick(edit rng, callers),
+    verb: pick(edit rng, Verb.all),
+    id,
+    version: 1 + rng.below(3),
+    kg: 1 + rng.below(6),
+    party: random_party(edit rng),
+  }
+
+  paper = papers.get(id - 1) else return action
+  rightful = if action.verb is :release { paper.lender else paper.holder } else { paper.holder }
+  if rng.below(6) > 0 { action.caller = rightful }
+  if rng.below(6) > 0 { action.version = paper.version }
+  action
+}

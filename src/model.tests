@@ -1,0 +1,181 @@
+// A slow, plain warehouse, written from SPEC.md alone. It shares no code with the server, and
+// agreement.tests compares the two.
+import json { Json }
+
+pub data Paper {
+  id: Int,
+  grain: Text,
+  grade: Int,
+  holder: Text,
+  kg: Int,
+  pledged_kg: Int = 0,
+  lender: Text? = none,
+  status: Text = "open",
+  version: Int = 1,
+  parent: Int? = none,
+}
+
+pub Paper is Json { writes_null = true }
+
+pub data Load is Json {
+  ticket: Text,
+  holder: Text,
+  grain: Text,
+  grade: Int,
+  gross_kg: Int,
+  tare_kg: Int,
+  moisture: Int,
+}
+
+pub data Move { ticket: Text, grain: Text, from_grade: Int?, to_grade: Int?, kg: Int }
+pub Move is Json { writes_null = true }
+
+pub type Verb = pledge | release | transfer | withdraw
+
+// `party` is a pledge's lender, or a transfer's `to`.
+pub data Action { caller: Text, verb: Verb, id: Int, version: Int, kg: Int, party: Text }
+
+// Grain that arrived at a grade, or left it if `kg` is negative.
+data Entry { grain: Text, grade: Int, kg: Int, crosses_gate: Bool }
+
+pub data Books is Json {
+  grain: Text,
+  stock: List<Int>,
+  outstanding: List<Int>,
+  received_kg: Int,
+  shipped_kg: Int,
+}
+
+pub type Model {
+  pub readonly papers: List<Paper> = [],
+  tickets: List<Text> = [],
+  entries: List<Entry> = [],
+}
+
+pub const callers: List<Text> = ["op-ann", "bob", "cy", "dee"]
+
+pub fn Model.new() -> Model { Model {} }
+
+pub fn Model.books(self, grain: Str) -> Books {
+  entries = @entries.filter(entry => entry.grain == grain)
+  papers = @papers.filter(paper => paper.grain == grain)
+  Books {
+    grain,
+    stock: List.filled_by(5, at => entries.filter(e => e.grade == at + 1).sum(e => e.kg)),
+    outstanding: List.filled_by(5, at => papers.filter(p => p.grade == at + 1).sum(p => p.kg)),
+    received_kg: entries.filter(e => e.crosses_gate and e.kg > 0).sum(e => e.kg),
+    shipped_kg: entries.filter(e => e.crosses_gate and e.kg < 0).sum(e => -e.kg),
+  }
+}
+
+pub fn Books.is_covered(self) -> Bool {
+  [1, 2, 3, 4, 5].all(grade => @outstanding[..grade].sum() <= @stock[..grade].sum())
+}
+
+pub fn Paper.is_visible_to(self, caller: Str) -> Bool {
+  caller.starts_with("op-") or @holder == caller or @lender == caller
+}
+
+// Each call returns the word of its error, or "ok".
+pub fn Model.load(edit self, load: Load) -> Text {
+  if not callers.has(load.holder) { return "unknown_party" }
+  if @tickets.has(load.ticket) { return "duplicate_ticket" }
+  base = match load.grain {
+    "corn" => 155
+    "wheat" => 135
+    else => 130
+  }
+
+  net = load.gross_kg - load.tare_kg
+  var kg = net
+  while kg * (1000 - base) > net * (1000 - load.moisture) { kg -= 1 }
+  if kg == 0 { return "zero_weight" }
+
+  @tickets.push(load.ticket)
+  @entries.push(Entry { grain: load.grain, grade: load.grade, kg, crosses_gate: true })
+  @papers.push(Paper {
+    id: @papers.size + 1,
+    grain: load.grain,
+    grade: load.grade,
+    holder: load.holder,
+    kg,
+  })
+
+  "ok"
+}
+
+pub fn Model.adjust(edit self, move: Move) -> Text {
+  Move { ticket, grain, from_grade, to_grade, kg } = move
+  if from_grade == to_grade { return "bad_field" }
+  if @tickets.has(ticket) { return "duplicate_ticket" }
+
+  var tried = copy self
+  if from_grade is some(grade) {
+    if @books(grain).stock[grade - 1] < kg { return "insufficient" }
+    tried.entries.push(Entry { grain, grade, kg: -kg, crosses_gate: to_grade is none })
+  }
+
+  if to_grade is some(grade) {
+    tried.entries.push(Entry { grain, grade, kg, crosses_gate: from_grade is none })
+  }
+
+  if not tried.books(grain).is_covered() { return "uncovered" }
+  @entries = tried.entries
+  @tickets.push(ticket)
+  "ok"
+}
+
+fn Model.refusal(self, action: Action) -> Text? {
+  Action { caller, verb, id, version, kg, party } = action
+  if verb is :pledge and party == caller { return "bad_field" }
+  paper = @papers.get(id - 1) else return "not_found"
+  if not paper.is_visible_to(caller) { return "not_found" }
+  if verb is :release and paper.lender != caller { return "forbidden" }
+  if verb is not :release and paper.holder != caller { return "forbidden" }
+  if verb is :pledge | :transfer and not callers.has(party) { return "unknown_party" }
+  if paper.status == "closed" { return "closed" }
+  if version != paper.version { return "stale_version" }
+  if verb is :pledge and paper.lender is some(lender) and lender != party { return "other_lender" }
+  if kg > if verb is :release { paper.pledged_kg } else { paper.kg } { return "insufficient" }
+  if verb is not :release and kg > paper.kg - paper.pledged_kg { return "pledged" }
+  none
+}
+
+pub fn Model.act(edit self, action: Action) -> Text {
+  if @refusal(action) is some(word) { return word }
+  var paper = copy @papers[action.id - 1]
+  (grain, kg) = (copy paper.grain, action.kg)
+  match action.verb {
+    :pledge => {
+      paper.pledged_kg += kg
+      paper.lender = action.party
+    }
+    :release => paper.pledged_kg -= kg
+    :transfer => {
+      paper.kg -= kg
+      @papers.push(Paper {
+        id: @papers.size + 1,
+        grain,
+        grade: paper.grade,
+        holder: action.party,
+        kg,
+        parent: paper.id,
+      })
+    }
+    :withdraw => {
+      paper.kg -= kg
+      var stock = @books(grain).stock, grade = paper.grade
+      for _ in 0..kg {
+        while stock[grade - 1] == 0 { grade -= 1 }
+        stock[grade - 1] -= 1
+        @entries.push(Entry { grain, grade, kg: -1, crosses_gate: true })
+      }
+    }
+  }
+
+  if paper.pledged_kg == 0 { paper.lender = none }
+  if paper.kg == 0 { paper.status = "closed" }
+  paper.version += 1
+  @papers[action.id - 1] = paper
+  "ok"
+}
