@@ -1,0 +1,113 @@
+// Calls at the same time (P6), and crashes (P7). `simulate` runs a test many times. With `only: []`
+// just the order of the server's tasks changes, and otherwise each run has a different fault: a
+// kill, a power loss, a full disk or a failed sync, at each write in turn.
+import tasks
+import server/scenarios { Reply, power_loss, start }
+import ./office { Limits }
+import ./scene {
+  adjust_corn, client, listed, load_corn, pledge, release, transfer, with_limited_server,
+  with_server, withdraw,
+}
+
+with scenarios
+
+fn outcomes(replies: [Reply]) -> List<Text> {
+  replies.map(reply => if reply.status() < 300 { "ok" } else { reply.text_at("error") }).sorted()
+}
+
+fn corn(field: Str) -> Text { client("op-ann").get("/stock/corn").json_at(field) }
+
+test "of several actions with the same version, one succeeds" {
+  with_server(() => {
+    _ = load_corn("T1", "bob", 1, 100)
+    _ = pledge("bob", 1, 1, 50, "cy")
+    replies = simulate(only: [], () => tasks.map_index(4, at => match at {
+      0 => pledge("bob", 1, 2, 10, "cy")
+      1 => release("cy", 1, 2, 10)
+      2 => transfer("bob", 1, 2, 10, "dee")
+      else => withdraw("bob", 1, 2, 10)
+    }))
+
+    expect outcomes(replies) == ["ok", "stale_version", "stale_version", "stale_version"]
+    winner = replies.first_where(reply => reply.status() == 200) else panic("one succeeded")
+    receipt = client("bob").get("/receipts/1")
+    expect ["kg", "pledged_kg", "version"].all(
+      field => receipt.int_at(field) == winner.int_at(field)
+    )
+  })
+}
+
+test "loads at once share no ticket, and leave no gap in the ids" {
+  with_server(() => {
+    replies =
+      simulate(only: [], () => tasks.map_index(4, at => load_corn("T{at / 2}", "bob", 1, 10)))
+    expect outcomes(replies) == ["duplicate_ticket", "duplicate_ticket", "ok", "ok"]
+    expect listed("bob") == ([1, 2], "null")
+    expect corn("stock") == "[20,0,0,0,0]"
+  })
+}
+
+test "two sales at once can't both take the spare grain" {
+  with_server(() => {
+    _ = load_corn("T1", "bob", 2, 100)
+    _ = adjust_corn("A1", none, 1, 10)
+    replies =
+      simulate(only: [], () => tasks.map_index(2, at => adjust_corn("S{at}", at + 1, none, 10)))
+    expect outcomes(replies) == ["ok", "uncovered"]
+  })
+}
+
+test "two loads at once can't both take a holder's last place" {
+  with_limited_server(Limits { open_receipts_per_holder: 1 }, () => {
+    replies = simulate(only: [], () => tasks.map_index(2, at => load_corn("T{at}", "bob", 1, 10)))
+    expect outcomes(replies) == ["limit_reached", "ok"]
+  })
+}
+
+// All that the calls below can change.
+fn everything() -> List<Text> {
+  ["/stock/corn", "/receipts", "/tickets/T2"].map(path => client("op-ann").get(path).body)
+}
+
+type Change = load | adjust | pledge | release | transfer | withdraw
+
+fn make(change: Change) -> Reply {
+  match change {
+    :load => load_corn("T2", "dee", 2, 7)
+    :adjust => adjust_corn("T2", none, 1, 7)
+    :pledge => pledge("bob", 1, 2, 7, "cy")
+    :release => release("cy", 1, 2, 7)
+    :transfer => transfer("bob", 1, 2, 7, "dee")
+    :withdraw => withdraw("bob", 1, 2, 7)
+  }
+}
+
+fn set_up() {
+  expect load_corn("T1", "bob", 2, 100).status() == 201
+  expect pledge("bob", 1, 1, 50, "cy").status() == 200
+}
+
+test "whatever fails, an answered change is kept, and any other is kept whole or not at all" {
+  set_time_limit(300s)
+  change = each(Change.all)
+  var done = List<Text>()
+  with_server(() => {
+    set_up()
+    expect make(change).status() < 300
+    done = everything()
+  })
+
+  with_server(() => {
+    set_up()
+    undone = everything()
+    reply = simulate(() => make(change))
+    power_loss()
+    start([])
+    found = everything()
+    expect found == done or (found == undone and reply.end is not :status(200 | 201))
+
+    // The caller sends it again, and it's then been done exactly once.
+    expect (make(change).status() == 409) == (found == done)
+    expect everything() == done
+  })
+}
