@@ -1,0 +1,85 @@
+#!/usr/bin/env python3
+"""Fills the built program to the spec's limits, and tries each route there. It takes minutes.
+
+Run it as `PROGRAM=tmp/main PORT=8123 slow/full_size.py`.
+"""
+import multiprocessing
+import os
+import sys
+import time
+
+sys.path.insert(0, os.path.join(os.path.dirname(os.path.abspath(__file__)), "..", "test"))
+from harness import Client, Server, at_once
+
+MILLION = 1_000_000
+HOLDERS = [f"holder-{at}" for at in range(100)]
+LIMIT_REACHED = (409, {"error": "limit_reached"})
+
+
+def timed(name, work):
+    began = time.monotonic()
+    result = work()
+    print(f"{name}: {time.monotonic() - began:.3f} s", flush=True)
+    return result
+
+
+def ticket(number):
+    return f"{number:040}"
+
+
+def send_load(ann, number):
+    return ann.load(ticket(number), HOLDERS[number % 100], 200_000)
+
+
+def send_adjustment(ann, number):
+    return ann.post(
+        "/adjustments", ticket=ticket(number), grain="corn", from_grade=None, to_grade=1, kg=100_000_000
+    )
+
+
+def send_share(send, process):
+    def work(thread):
+        ann = Client("op-ann")
+        for number in range(process * 32 + thread, MILLION, 4 * 32):
+            status, reply = send(ann, number)
+            assert status == 201, (status, reply)
+
+    at_once(32, work)
+
+
+def fill(server, send):
+    with multiprocessing.get_context("fork").Pool(4) as pool:
+        timed(f"a million of {send.__name__}", lambda: pool.starmap(send_share, [(send, at) for at in range(4)]))
+    server.kill()
+    timed("a start after a kill", server.start)
+
+
+def full_of_loads(server):
+    fill(server, send_load)
+    ann = Client("op-ann")
+    assert ann.load("one-more", "bank", 1) == send_adjustment(ann, MILLION) == LIMIT_REACHED
+    assert ann.get("/stock/corn")["outstanding"] == [0, 200_000 * MILLION, 0, 0, 0]
+    assert ann.get(f"/tickets/{ticket(MILLION - 1)}")["kg"] == 200_000
+    assert timed("every page", lambda: [receipt["id"] for receipt in ann.receipts()]) == list(range(1, MILLION + 1))
+
+    last = f"/receipts/{MILLION}"
+    holder, bank = Client(ann.get(last)["holder"]), Client("bank")
+    assert timed("a holder's pages", lambda: sum(1 for _ in holder.receipts())) == 10_000
+    assert holder.post(last + "/transfer", version=1, to="bank", kg=1) == LIMIT_REACHED
+    assert timed("a pledge", lambda: holder.post(last + "/pledge", version=1, lender="bank", kg=5))[0] == 200
+    assert timed("a lender's page", lambda: [receipt["id"] for receipt in bank.receipts()]) == [MILLION]
+    assert bank.post(last + "/release", version=2, kg=5)[0] == 200
+    assert holder.post(last + "/withdraw", version=3, kg=200_000)[1]["status"] == "closed"
+
+
+def full_of_adjustments(server):
+    fill(server, send_adjustment)
+    ann = Client("op-ann")
+    assert send_adjustment(ann, MILLION) == LIMIT_REACHED
+    books = ann.get("/stock/corn")
+    assert books["stock"] == [10**14, 0, 0, 0, 0] and books["received_kg"] == 10**14
+
+
+for check in [full_of_loads, full_of_adjustments]:
+    with Server(["op-ann", "bank"] + HOLDERS) as running:
+        check(running)
