@@ -34,6 +34,9 @@ pub fn adjust(
   outstanding: GradeList,
   change: Adjustment,
 ) -> (Verdict, GradeList) {
+  // This leaves room to add to a Weight. The limit on tickets keeps real stock 360 times lower.
+  require stock.all(kg => kg <= 1 << 55)
+
   // P2, and which refusal comes first.
   claim if change.from_grade is some(grade) and stock[grade - 1] < change.kg {
     result.0 == :refused(:insufficient)
@@ -44,6 +47,7 @@ pub fn adjust(
   }
 
   claim result.1[..] == if result.0 is :allowed { adjusted(stock, change) } else { stock[..] }
+  claim never panics
 
   var after = stock
   if change.from_grade is some(grade) {
