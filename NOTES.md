@@ -11,3 +11,13 @@
 4. A load is credited once, at its exact dried weight, and a request that I repeat never acts twice.
 5. The books add up: the stock is what came in less what went out, and what's outstanding is what the receipts say.
 6. What I was told is done stays done, even after a crash, and a call that's refused changes nothing.
+
+## Other rules that a user would notice
+- An id in a path has one spelling, so `/receipts/01` is 404. `after` and `limit` may have leading zeros, but an empty or repeated one is `bad_field`.
+- If a body repeats a name, the last value counts. A body that begins with a byte-order mark is `bad_json`. The content type isn't checked.
+- A null in a field that can't be null is `bad_field`. Any string that isn't a caller's name, even an empty one, is `unknown_party`.
+- A holder at 10,000 open receipts may still transfer a whole one to themselves, since that closes one as it opens another.
+- An `idempotency-key` header is ignored. A GET route also answers HEAD.
+- PORT is 8080 and DATA is `data` if they aren't set. The service won't start without TOKENS, or if a token is listed twice. It doesn't enforce a token's form, but logs a warning if one is under 16 bytes.
+- The server library's own protections apply. A path of over 4,096 bytes gets 414, and a public address that keeps sending wrong tokens of under 16 bytes gets 429 in place of 401. The library also reads its own optional variables, such as HOSTS and STET_MEMORY.
+- A failure that the spec has no word for keeps its HTTP status, and is `server_error` or `bad_request` unless the library names it. A full disk is 507. After a 500, 503 or 504 the change may have been saved, and it's safe to send it again.
