@@ -1,9 +1,13 @@
-// Who may see which receipts (R8).
+// Who is an operator, and who may see which receipts (R8).
 import ./receipt { Receipt }
 import ./refusal { Refusal }
 import ./state { State }
 
-pub fn is_operator(name: Str) -> Bool { name.starts_with("op-") }
+fn is_operator(name: Str) -> Bool { name.starts_with("op-") }
+
+pub fn check_operator(name: Str) {
+  if not is_operator(name) { fail Refusal.forbidden }
+}
 
 // To a caller who may not see it, a receipt doesn't exist.
 pub fn visible_receipt(state: State, caller: Str, id: Int) -> Receipt {

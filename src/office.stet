@@ -1,7 +1,7 @@
 // What each call does to the stored data. Each function makes its checks in the order of the spec's
 // list of failures, from line 8 on, and runs in one change to the store, which a refusal discards.
 import format
-import ./access { visible_receipt }
+import ./access { check_operator, visible_receipt }
 import ./cover { Adjustment }
 import ./grain { GradeList, Grain }
 import ./receipt { Receipt, Terms, check_party }
@@ -20,6 +20,8 @@ pub data Limits {
 // `callers` is the names in TOKENS.
 pub data Office { callers: Set<Text>, limits: Limits }
 
+// The routes have checked the operator already, before they read the body. This and `adjust` check
+// again, so that a route that forgets to can't file a ticket.
 pub fn Office.take_load(
   self,
   edit state: State,
@@ -27,6 +29,7 @@ pub fn Office.take_load(
   id: TicketId,
   load: Load,
 ) -> Ticket {
+  check_operator(operator)
   check_party(@callers, load.holder)
   if state.tickets.has(id) { fail Refusal.duplicate_ticket }
   net_kg = load.gross_kg - load.tare_kg
@@ -55,6 +58,7 @@ pub fn Office.adjust(
   grain: Grain,
   change: Adjustment,
 ) -> Ticket {
+  check_operator(operator)
   if state.tickets.has(id) { fail Refusal.duplicate_ticket }
   state.edit_ledger(grain, ledger => ledger.adjust(change))
   record = AdjustmentRecord { grain, change: format.Flat(change), operator }

@@ -10,8 +10,12 @@ pub fn tokens_setting(names: [Str]) -> Text {
   "TOKENS=" + names.map(name => "{name}:{token_of(name)}").join(",")
 }
 
-pub fn with_server(scene: fn()) {
-  scenarios.run(main.main, settings: [tokens_setting(["op-ann", "bob", "cy", "dee"])], scene)
+const usual_callers: List<Str> = ["op-ann", "bob", "cy", "dee"]
+
+pub fn with_server(scene: fn()) { with_callers(usual_callers, scene) }
+
+pub fn with_callers(names: [Str], scene: fn()) {
+  scenarios.run(main.main, settings: [tokens_setting(names)], scene)
 }
 
 pub fn with_limited_server(limits: Limits, scene: fn()) {
@@ -20,7 +24,7 @@ pub fn with_limited_server(limits: Limits, scene: fn()) {
       main.serve(limits)
       0
     },
-    settings: [tokens_setting(["op-ann", "bob", "cy", "dee"])],
+    settings: [tokens_setting(usual_callers)],
     scene,
   )
 }

@@ -89,6 +89,16 @@ pub State is saved_state.Stored {
     tickets_stay = tickets.all_old_rows(before.tickets, _ => false)
     kept_tickets = tx.keeps_rule("a ticket is never changed or deleted", tickets_stay)
     proved require kept_tickets
+
+    // This doesn't call access.stet, or a slip there would change the rule along with the code.
+    operators_file = tickets.all_changes(before.tickets, (_, _, new_row) => {
+      ticket = new_row else return true
+      tx.user_id.starts_with("op-") and ticket.operator() == tx.user_id
+    })
+
+    kept_operators =
+      tx.keeps_rule("only an operator files a ticket, in their own name", operators_file)
+    proved require kept_operators
   }
 }
 

@@ -88,7 +88,20 @@ test "a receipt can't skip a version, change hands or be deleted" {
 
 test "a ticket is never changed or deleted" {
   rule = "a ticket is never changed or deleted"
-  expect broken_by("op-ann", state => state.tickets.put("A2", ticket_by("op-al"))) == ""
+  expect broken_by("op-ann", state => state.tickets.put("A2", ticket_by("op-ann"))) == ""
   expect broken_by("op-ann", state => state.tickets.put("A1", ticket_by("op-al"))) == rule
   expect broken_by("op-ann", state => state.tickets.remove("A1")) == rule
+}
+
+test "only an operator files a ticket, in their own name" {
+  rule = "only an operator files a ticket, in their own name"
+  for (caller, named, broken) in [
+    ("op-al", "op-al", ""),
+    ("op-al", "op-ann", rule),
+    ("opal", "opal", rule),
+    ("bob", "op-ann", rule),
+    ("", "", rule),
+  ] {
+    expect broken_by(caller, state => state.tickets.insert("A2", ticket_by(named))) == broken
+  }
 }

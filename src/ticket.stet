@@ -34,3 +34,10 @@ pub data AdjustmentRecord is Json { grain: Grain, change: format.Flat<Adjustment
 
 pub type Ticket = load(LoadRecord) | adjustment(AdjustmentRecord)
 pub Ticket is Json { tag = :member("kind") }
+
+pub fn Ticket.operator(self) -> Str {
+  match self {
+    :load(record) => record.operator
+    :adjustment(record) => record.operator
+  }
+}

@@ -4,7 +4,7 @@ import json { Json }
 import settings { Given }
 import server/http { Created, Reply, Request, Response, SignedIn }
 import server/verbs { Verbs }
-import ./access { is_operator }
+import ./access { check_operator }
 import ./cover { Adjustment }
 import ./fields { Fields, valid }
 import ./grain { Amount, Grade, Grain, Moisture }
@@ -26,7 +26,9 @@ check Operator { by: SignedIn<Text> }
 Operator is verbs.Caller<Text> {
   checks = ["operator"]
   fn admit(take by: SignedIn<Text>, _given: (), edit _tx: verbs.NoDatabase) -> Operator {
-    refusing(() => if not is_operator(by.id) { fail Refusal.forbidden })
+    claim succeeds == (old by.id).starts_with("op-")
+
+    refusing(() => check_operator(by.id))
     Operator { by }
   }
 }

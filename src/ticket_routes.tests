@@ -1,10 +1,14 @@
 import server/scenarios
-import ./scene { adjust_corn, client, expect_error, expect_json, load_corn, with_server }
+import ./scene {
+  adjust_corn, client, expect_error, expect_json, listed, load_corn, with_callers, with_server,
+}
 
 with scenarios
 
 const wet_load = `{"ticket":"T1","holder":"bob","grain":"corn","grade":2,"gross_kg":30000,`
   + `"tare_kg":10000,"moisture":200}`
+
+const own_grain = `{"ticket":"A1","grain":"corn","from_grade":null,"to_grade":1,"kg":5}`
 
 fn post_load(body: Str) -> scenarios.Reply { client("op-ann").post("/loads", body) }
 
@@ -42,6 +46,29 @@ test "only an operator may use these routes, which is judged after the size and 
     expect_error(client("bob").post("/loads", "x".repeat(16_385)), 413, "too_large")
     expect_error(client("bob").post("/loads", "x"), 403, "forbidden")
     expect_error(client("bob").get("/tickets/%ff"), 403, "forbidden")
+  })
+}
+
+test "a name that only looks like an operator's has none of an operator's rights" {
+  name = each("opal", "op", "op_ann", "Op-ann", "OP-ANN", "co-op-ann", "o-pann")
+  with_callers(["op-ann", "bob", name], () => {
+    expect load_corn("T0", "bob", 1, 5).status() == 201
+    expect_error(client(name).post("/loads", wet_load), 403, "forbidden")
+    expect_error(client(name).post("/adjustments", own_grain), 403, "forbidden")
+    expect_error(client(name).get("/tickets/T0"), 403, "forbidden")
+    expect_error(client(name).get("/receipts/1"), 404, "not_found")
+    expect listed(name) == ([], "null")
+  })
+}
+
+test "a ticket names the operator who sent it, whatever its body says and whoever reads it" {
+  name = each("op-al", "op-")
+  with_callers(["op-ann", "bob", name], () => {
+    for (path, ticket, body) in [("/loads", "T1", wet_load), ("/adjustments", "A1", own_grain)] {
+      reply = client(name).post(path, body.replace("}", `,"operator":"op-ann"}`))
+      expect reply.text_at("operator") == name
+      expect_json(client("op-ann").get("/tickets/{ticket}"), 200, reply.body)
+    }
   })
 }
 
