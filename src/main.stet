@@ -27,7 +27,16 @@ fn add_routes(edit router: http.Router<Text>) {
   ticket_routes.add_routes(edit router)
 }
 
-pub fn main() { serve(Limits {}) }
+pub fn main() {
+  // These are the spec's limits. Only slow/full_size.py reaches the first two.
+  claim before serve(limits) {
+    limits.tickets == 1_000_000
+      and limits.receipts == 1_000_000
+      and limits.open_receipts_per_holder == 10_000
+  }
+
+  serve(Limits {})
+}
 
 pub fn serve(limits: Limits) {
   system.private_file_modes()  // so that this machine's other users can't read what it saves

@@ -2,7 +2,7 @@
 // list of failures, from line 8 on, and runs in one change to the store, which a refusal discards.
 import format
 import ./access { check_operator, visible_receipt }
-import ./cover { Adjustment }
+import ./cover { Adjustment, adjust }
 import ./grain { GradeList, Grain }
 import ./receipt { Receipt, Terms, check_party }
 import ./refusal { Refusal }
@@ -29,6 +29,12 @@ pub fn Office.take_load(
   id: TicketId,
   load: Load,
 ) -> Ticket {
+  claim succeeds
+    == (@may_file(old state, operator, id)
+      and @callers.has(load.holder)
+      and credited_kg(load.gross_kg - load.tare_kg, load.moisture, load.grain.base_moisture) > 0
+      and @has_room(old state, load.holder))
+
   check_operator(operator)
   check_party(@callers, load.holder)
   if state.tickets.has(id) { fail Refusal.duplicate_ticket }
@@ -58,6 +64,11 @@ pub fn Office.adjust(
   grain: Grain,
   change: Adjustment,
 ) -> Ticket {
+  claim succeeds
+    == (@may_file(old state, operator, id)
+      and adjust((old state).ledger(grain).stock, (old state).ledger(grain).outstanding, change).0
+        == :allowed)
+
   check_operator(operator)
   if state.tickets.has(id) { fail Refusal.duplicate_ticket }
   state.edit_ledger(grain, ledger => ledger.adjust(change))
@@ -136,4 +147,17 @@ fn Office.file(self, edit state: State, id: TicketId, take ticket: Ticket) -> Ti
   if state.tickets.size() >= @limits.tickets { fail Refusal.limit_reached }
   state.tickets.insert(id, ticket)
   ticket
+}
+
+// R4, and the limit on tickets.
+spec fn Office.may_file(self, state: State, operator: Str, id: Str) -> Bool {
+  operator.starts_with("op-")
+    and state.tickets.row(id) is none
+    and state.tickets.size() < @limits.tickets
+}
+
+// Whether one more receipt for this holder would be within the limits.
+spec fn Office.has_room(self, state: State, holder: Str) -> Bool {
+  state.receipts.size() < @limits.receipts
+    and state.receipts.count_by(it => it.open_holder, holder) < @limits.open_receipts_per_holder
 }

@@ -5,6 +5,11 @@ import ./scene {
 
 with scenarios
 
+test "the limits are the spec's unless a test passes others" {
+  expect Limits {}
+    == Limits { tickets: 1_000_000, receipts: 1_000_000, open_receipts_per_holder: 10_000 }
+}
+
 test "loads and adjustments share the limit on tickets, which is judged last" {
   with_limited_server(Limits { tickets: 2 }, () => {
     expect load_corn("T1", "bob", 1, 10).status() == 201
