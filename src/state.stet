@@ -86,6 +86,15 @@ pub State is saved_state.Stored {
     kept_receipts = tx.keeps_rule("a receipt only moves on to its next version", receipts_stay)
     proved require kept_receipts
 
+    // None is deleted, so this keeps the ids at 1, 2, 3 and on. It also allows a change just one
+    // new receipt, so that two can't both point to the same grain as their source.
+    ids_run_on = receipts.all_changes(before.receipts, (id, was, _) => {
+      was is not none or id == before.receipts.size() + 1
+    })
+
+    kept_ids = tx.keeps_rule("a new receipt takes the next id", ids_run_on)
+    proved require kept_ids
+
     tickets_stay = tickets.all_old_rows(before.tickets, _ => false)
     kept_tickets = tx.keeps_rule("a ticket is never changed or deleted", tickets_stay)
     proved require kept_tickets
@@ -99,8 +108,21 @@ pub State is saved_state.Stored {
     kept_operators =
       tx.keeps_rule("only an operator files a ticket, in their own name", operators_file)
     proved require kept_operators
+
+    if not tx.skips_proof {
+      proved require if before.has_no_gaps() { after.has_no_gaps() }
+    }
   }
 }
+
+// R3.
+spec fn State.has_no_gaps(self) -> Bool {
+  every id: Int {
+    (@receipts.row(id) is not none) == (1 <= id <= @receipts.size())
+  }
+}
+
+pub proof fn new_state_has_no_gaps() { claim State {}.has_no_gaps() }
 
 const grades: [Grade; 5] = [1, 2, 3, 4, 5]
 

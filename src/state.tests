@@ -86,6 +86,18 @@ test "a receipt can't skip a version, change hands or be deleted" {
   })
 }
 
+test "a new receipt takes the next id" {
+  wrong: List<List<Int>> = [[3], [0], [-1], [2, 3]]
+  for ids in wrong {
+    expect "a new receipt takes the next id" == broken_by("op-ann", state => {
+      for id in ids {
+        state.receipts.insert(id, Receipt(:corn, 2, "bob", 5))
+        state.edit_ledger(:corn, ledger => ledger.receive(2, 5))
+      }
+    })
+  }
+}
+
 test "a ticket is never changed or deleted" {
   rule = "a ticket is never changed or deleted"
   expect broken_by("op-ann", state => state.tickets.put("A2", ticket_by("op-ann"))) == ""
