@@ -4,7 +4,7 @@ import server/store
 import ./grain { Grade, Grain }
 import ./ledger { Ledger }
 import ./receipt { Receipt }
-import ./ticket { Ticket }
+import ./ticket { LoadRecord, Ticket }
 
 pub type State {
   pub ledgers: store.Table<Text, Ledger> = store.Table(),  // by the grain's name
@@ -95,6 +95,36 @@ pub State is saved_state.Stored {
     kept_ids = tx.keeps_rule("a new receipt takes the next id", ids_run_on)
     proved require kept_ids
 
+    have_sources = receipts.all_changes(before.receipts, (id, old_row, new_row) => {
+      (none, some(issued)) = (old_row, new_row) else return true
+      if issued.parent is some(parent) {
+        is_split_off(issued, before.receipts.get(parent), receipts.get(parent))
+      } else {
+        tickets.total_change(before.tickets, ticket => if issues(ticket, id) { 1 } else { 0 }) == 1
+      }
+    })
+
+    kept_sources = tx.keeps_rule("a new receipt comes from a load or its parent", have_sources)
+    proved require kept_sources
+
+    loads_issue = tickets.all_changes(before.tickets, (_, _, new_row) => {
+      some(:load(record)) = new_row else return true
+      not before.receipts.has(record.receipt)
+        and receipts.get(record.receipt) is some(issued)
+        and is_receipt_for(issued, record)
+    })
+
+    kept_loads = tx.keeps_rule("a load's holder gets a new receipt for its weight", loads_issue)
+    proved require kept_loads
+
+    loads_are_dried = tickets.all_changes(before.tickets, (_, _, new_row) => {
+      some(:load(record)) = new_row else return true
+      has_right_weights(record)
+    })
+
+    kept_weights = tx.keeps_rule("a load is credited at its dried weight", loads_are_dried)
+    proved require kept_weights
+
     tickets_stay = tickets.all_old_rows(before.tickets, _ => false)
     kept_tickets = tx.keeps_rule("a ticket is never changed or deleted", tickets_stay)
     proved require kept_tickets
@@ -139,4 +169,37 @@ fn is_next_version(was: Receipt, now: Receipt) -> Bool {
     and now.kg <= was.kg
     and (now.grain, now.grade, now.parent) == (was.grain, was.grade, was.parent)
     and now.holder == was.holder
+}
+
+// R14: the parent loses just what the new receipt is for.
+fn is_split_off(issued: Receipt, old_parent: Receipt?, new_parent: Receipt?) -> Bool {
+  (some(was), some(now)) = (old_parent, new_parent) else return false
+  (issued.grain, issued.grade) == (was.grain, was.grade)
+    and issued.kg > 0
+    and issued.kg == was.kg - now.kg
+}
+
+fn issues(ticket: Ticket, id: Int) -> Bool { ticket is :load(record) and record.receipt == id }
+
+// R2.
+fn is_receipt_for(issued: Receipt, record: LoadRecord) -> Bool {
+  load = record.load.value
+  (issued.grain, issued.grade) == (load.grain, load.grade)
+    and issued.holder == load.holder
+    and issued.kg == record.kg
+    and issued.parent is none
+}
+
+// R1, with the spec's own figures, so that it shares nothing with the code that works them out.
+fn has_right_weights(record: LoadRecord) -> Bool {
+  load = record.load.value
+  base = match load.grain {
+    :corn => 155
+    :wheat => 135
+    :soybeans => 130
+  }
+
+  net = load.gross_kg - load.tare_kg
+  dried = min(net, net * (1000 - load.moisture) / (1000 - base))
+  record.net_kg == net and record.kg == dried and record.shrink_kg == net - dried
 }

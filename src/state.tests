@@ -1,9 +1,10 @@
 // Each test breaks a rule on purpose, so that it's noticed if the rule is weakened or removed.
 import format
 import ./cover { Adjustment }
+import ./grain { Amount }
 import ./receipt { Terms }
 import ./refusal { Refusal }
-import ./ticket { AdjustmentRecord }
+import ./ticket { AdjustmentRecord, Load }
 
 // Bob has 100 kg of grade 2 corn on receipt 1, and has pledged 60 kg of it to Cy.
 fn pledged_state() -> State {
@@ -29,6 +30,34 @@ fn broken_by(caller: Str, change: fn(edit State) fails Refusal) -> Text {
   if tx.broken_rule is some(broken) { broken.text() } else { "" }
 }
 
+// 7 kg of Bob's grade 2 corn, which dries to 5 kg.
+const wet_corn = Load {
+  holder: "bob",
+  grain: :corn,
+  grade: 2,
+  gross_kg: 10,
+  tare_kg: 3,
+  moisture: 300,
+}
+
+// Its ticket, which names receipt 2.
+fn wet_record() -> LoadRecord {
+  LoadRecord {
+    load: format.Flat(wet_corn),
+    operator: "op-ann",
+    net_kg: 7,
+    shrink_kg: 2,
+    kg: 5,
+    receipt: 2,
+  }
+}
+
+// Saves receipt 2, and stores the grain for it.
+fn issue(edit state: State, grain: Grain, grade: Grade, holder: Str, kg: Amount) {
+  state.receipts.insert(2, Receipt(grain, grade, holder, kg))
+  state.edit_ledger(grain, ledger => ledger.receive(grade, kg))
+}
+
 fn withdraw_as_bob(edit state: State) {
   _ = state.receipts.update(1, receipt => receipt.withdraw("bob", Terms { version: 2, kg: 5 }))
   _ = state.edit_ledger(:corn, ledger => ledger.withdraw(2, 5))
@@ -46,6 +75,7 @@ test "a receipt can't be issued without its grain" {
     (Grain.wheat, 2, rule),
   ] {
     expect broken == broken_by("op-ann", state => {
+      state.tickets.insert("T1", :load(wet_record()))
       state.receipts.insert(2, Receipt(:corn, 2, "bob", 5))
       state.edit_ledger(grain, ledger => ledger.receive(grade, 5))
     })
@@ -94,6 +124,97 @@ test "a new receipt takes the next id" {
         state.receipts.insert(id, Receipt(:corn, 2, "bob", 5))
         state.edit_ledger(:corn, ledger => ledger.receive(2, 5))
       }
+    })
+  }
+}
+
+test "a receipt with no parent needs a new load's ticket, and just one" {
+  rule = "a new receipt comes from a load or its parent"
+  for (receipt, copies, broken) in [(2, 1, ""), (2, 0, rule), (2, 2, rule), (1, 1, rule)] {
+    expect broken == broken_by("op-ann", state => {
+      issue(edit state, :corn, 2, "bob", 5)
+      for at in 0..copies {
+        state.tickets.insert("T{at}", :load(LoadRecord { ..wet_record(), receipt }))
+      }
+    })
+  }
+}
+
+// Splits 5 kg off receipt 1 for Dee, and has the new receipt name `parent`.
+fn transfer_as_bob(edit state: State, parent: Int) {
+  var receipt = state.receipts.get(1) else panic("the state begins with it")
+  part = receipt.transfer(parent, "bob", Terms { version: 2, kg: 5 }, "dee", Set.of(["dee"]))
+  state.receipts.put(1, receipt)
+  state.receipts.insert(2, part)
+}
+
+test "a receipt with a parent is for what that parent loses, in its grain and grade" {
+  rule = "a new receipt comes from a load or its parent"
+  expect broken_by("bob", state => transfer_as_bob(edit state, 1)) == ""
+  expect broken_by("bob", state => transfer_as_bob(edit state, each(0, 2, 3))) == rule
+
+  // Receipt 1 loses 5 kg of grade 2 corn, and the totals are made to agree.
+  for (grain, grade, kg, broken) in [
+    (Grain.corn, 2, 5, ""),
+    (Grain.corn, 2, 4, rule),
+    (Grain.corn, 2, 6, rule),
+    (Grain.corn, 1, 5, rule),
+    (Grain.wheat, 2, 5, rule),
+  ] {
+    expect broken == broken_by("bob", state => {
+      withdraw_as_bob(edit state)
+      var other = Receipt(grain, grade, "bob", 100)
+      state.receipts.insert(2, other.transfer(1, "bob", Terms { version: 1, kg }, "dee", Set.of([
+        "dee",
+      ])))
+      state.edit_ledger(grain, ledger => ledger.receive(grade, kg))
+    })
+  }
+}
+
+test "a load's ticket needs a new receipt that matches it" {
+  rule = "a load's holder gets a new receipt for its weight"
+  for (grain, grade, holder, kg, broken) in [
+    (Grain.corn, 2, "bob", 5, ""),
+    (Grain.wheat, 2, "bob", 5, rule),
+    (Grain.corn, 1, "bob", 5, rule),
+    (Grain.corn, 2, "op-ann", 5, rule),
+    (Grain.corn, 2, "bob", 4, rule),
+    (Grain.corn, 2, "bob", 7, rule),
+  ] {
+    expect broken == broken_by("op-ann", state => {
+      state.tickets.insert("T1", :load(wet_record()))
+      issue(edit state, grain, grade, holder, kg)
+    })
+  }
+
+  // This matches receipt 1, which isn't new, and there's no receipt 2.
+  load = format.Flat(Load { ..wet_corn, gross_kg: 103, moisture: 0 })
+  record = LoadRecord {
+    ..wet_record(),
+    load,
+    net_kg: 100,
+    shrink_kg: 0,
+    kg: 100,
+    receipt: each(1, 2),
+  }
+
+  expect broken_by("op-ann", state => state.tickets.insert("T1", :load(record))) == rule
+}
+
+test "a load's ticket has the weights of R1" {
+  rule = "a load is credited at its dried weight"
+  for (net_kg, shrink_kg, kg, broken) in [
+    (7, 2, 5, ""),
+    (7, 1, 6, rule),
+    (7, 3, 4, rule),
+    (7, 2, 6, rule),
+    (7, 0, 5, rule),
+    (10, 2, 5, rule),
+  ] {
+    expect broken == broken_by("op-ann", state => {
+      state.tickets.insert("T1", :load(LoadRecord { ..wet_record(), net_kg, shrink_kg, kg }))
+      issue(edit state, :corn, 2, "bob", kg)
     })
   }
 }
