@@ -36,6 +36,15 @@ pub fn Ledger.adjust(edit self, change: Adjustment) {
 // Ships grain that's owed on a receipt of this grade, and returns what was drawn (R15).
 pub fn Ledger.withdraw(edit self, grade: Grade, kg: Amount) -> GradeList {
   require kg <= @outstanding[grade - 1]
+  claim result == draw(old @stock, old @outstanding, grade, kg)
+  claim every at in 0..5 { @stock[at] == (old @stock)[at] - result[at] }
+  claim every at in 0..5 {
+    @outstanding[at] == (old @outstanding)[at] - if at == grade - 1 { kg } else { 0 }
+  }
+
+  claim @stock.sum() == (old @stock).sum() - kg
+    and @outstanding.sum() == (old @outstanding).sum() - kg
+  claim @shipped_kg == old @shipped_kg + kg and @received_kg == old @received_kg
 
   drawn = draw(@stock, @outstanding, grade, kg)
   for at in 0..5 { @stock[at] -= drawn[at] }

@@ -1,7 +1,9 @@
 // The stored data, and the rules that every change to it has to follow.
+part stock_rule
+
 import server/saved_state { Tx }
 import server/store
-import ./grain { Grade, Grain }
+import ./grain { Amount, Grade, Grain }
 import ./ledger { Ledger }
 import ./receipt { Receipt }
 import ./ticket { LoadRecord, Ticket }
@@ -138,6 +140,10 @@ pub State is saved_state.Stored {
     kept_operators =
       tx.keeps_rule("only an operator files a ticket, in their own name", operators_file)
     proved require kept_operators
+
+    moves_are_recorded = Grain.all.all(grain => stock_follows_tickets(before, after, grain))
+    kept_stock = tx.keeps_rule("stock only moves by a ticket or a withdrawal", moves_are_recorded)
+    proved require kept_stock
 
     if not tx.skips_proof {
       proved require if before.has_no_gaps() { after.has_no_gaps() }

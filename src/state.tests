@@ -1,24 +1,34 @@
 // Each test breaks a rule on purpose, so that it's noticed if the rule is weakened or removed.
 import format
 import ./cover { Adjustment }
-import ./grain { Amount }
 import ./receipt { Terms }
 import ./refusal { Refusal }
 import ./ticket { AdjustmentRecord, Load }
 
-// Bob has 100 kg of grade 2 corn on receipt 1, and has pledged 60 kg of it to Cy.
+fn parties() -> Set<Text> { Set.of(["cy", "dee"]) }
+
+// Bob has 100 kg of grade 2 corn on receipt 1, and has pledged 60 kg of it to Cy. The warehouse has
+// 10 kg of its own.
 fn pledged_state() -> State {
   var state = State {}, receipt = Receipt(:corn, 2, "bob", 100)
-  receipt.pledge_to("bob", Terms { version: 1, kg: 60 }, "cy", Set.of(["cy"]))
+  receipt.pledge_to("bob", Terms { version: 1, kg: 60 }, "cy", parties())
   state.receipts.insert(1, receipt)
   state.edit_ledger(:corn, ledger => ledger.receive(2, 100))
-  state.tickets.insert("A1", ticket_by("op-ann"))
+  own_grain = Adjustment { from_grade: none, to_grade: 2, kg: 10 }
+  state.tickets.insert("A1", ticket_by("op-ann", own_grain))
+  state.edit_ledger(:corn, ledger => ledger.adjust(own_grain))
   state
 }
 
-fn ticket_by(operator: Str) -> Ticket {
-  change = Adjustment { from_grade: 1, to_grade: 2, kg: 1 }
+const upgrade = Adjustment { from_grade: 2, to_grade: 1, kg: 1 }
+
+fn ticket_by(operator: Str, change: Adjustment = upgrade) -> Ticket {
   :adjustment(AdjustmentRecord { grain: :corn, change: format.Flat(change), operator })
+}
+
+fn upgrade_as(edit state: State, operator: Str) {
+  state.tickets.insert("A2", ticket_by(operator))
+  state.edit_ledger(:corn, ledger => ledger.adjust(upgrade))
 }
 
 // Returns the first rule that's broken when `caller` makes this change, or "".
@@ -104,7 +114,7 @@ test "a receipt can't skip a version, change hands or be deleted" {
   expect rule == broken_by("cy", state => {
     var stolen = Receipt(:corn, 2, "dee", 100)
     for version in [1, 2] {
-      stolen.pledge_to("dee", Terms { version, kg: 1 }, "cy", Set.of(["cy"]))
+      stolen.pledge_to("dee", Terms { version, kg: 1 }, "cy", parties())
     }
 
     state.receipts.put(1, stolen)
@@ -143,7 +153,7 @@ test "a receipt with no parent needs a new load's ticket, and just one" {
 // Splits 5 kg off receipt 1 for Dee, and has the new receipt name `parent`.
 fn transfer_as_bob(edit state: State, parent: Int) {
   var receipt = state.receipts.get(1) else panic("the state begins with it")
-  part = receipt.transfer(parent, "bob", Terms { version: 2, kg: 5 }, "dee", Set.of(["dee"]))
+  part = receipt.transfer(parent, "bob", Terms { version: 2, kg: 5 }, "dee", parties())
   state.receipts.put(1, receipt)
   state.receipts.insert(2, part)
 }
@@ -153,7 +163,7 @@ test "a receipt with a parent is for what that parent loses, in its grain and gr
   expect broken_by("bob", state => transfer_as_bob(edit state, 1)) == ""
   expect broken_by("bob", state => transfer_as_bob(edit state, each(0, 2, 3))) == rule
 
-  // Receipt 1 loses 5 kg of grade 2 corn, and the totals are made to agree.
+  // Receipt 1 loses 5 kg of grade 2 corn.
   for (grain, grade, kg, broken) in [
     (Grain.corn, 2, 5, ""),
     (Grain.corn, 2, 4, rule),
@@ -162,12 +172,15 @@ test "a receipt with a parent is for what that parent loses, in its grain and gr
     (Grain.wheat, 2, 5, rule),
   ] {
     expect broken == broken_by("bob", state => {
-      withdraw_as_bob(edit state)
+      _ = state.receipts.update(1, receipt => receipt.withdraw("bob", Terms { version: 2, kg: 5 }))
       var other = Receipt(grain, grade, "bob", 100)
-      state.receipts.insert(2, other.transfer(1, "bob", Terms { version: 1, kg }, "dee", Set.of([
-        "dee",
-      ])))
-      state.edit_ledger(grain, ledger => ledger.receive(grade, kg))
+      state.receipts.insert(2, other.transfer(1, "bob", Terms { version: 1, kg }, "dee", parties()))
+
+      // The totals are made to agree, or the rule about those would come first.
+      if (grain, grade, kg) != (Grain.corn, 2, 5) {
+        _ = state.edit_ledger(:corn, ledger => ledger.withdraw(2, 5))
+        state.edit_ledger(grain, ledger => ledger.receive(grade, kg))
+      }
     })
   }
 }
@@ -221,7 +234,7 @@ test "a load's ticket has the weights of R1" {
 
 test "a ticket is never changed or deleted" {
   rule = "a ticket is never changed or deleted"
-  expect broken_by("op-ann", state => state.tickets.put("A2", ticket_by("op-ann"))) == ""
+  expect broken_by("op-ann", state => upgrade_as(edit state, "op-ann")) == ""
   expect broken_by("op-ann", state => state.tickets.put("A1", ticket_by("op-al"))) == rule
   expect broken_by("op-ann", state => state.tickets.remove("A1")) == rule
 }
@@ -235,6 +248,49 @@ test "only an operator files a ticket, in their own name" {
     ("bob", "op-ann", rule),
     ("", "", rule),
   ] {
-    expect broken_by(caller, state => state.tickets.insert("A2", ticket_by(named))) == broken
+    expect broken_by(caller, state => upgrade_as(edit state, named)) == broken
   }
+}
+
+test "stock moves just as its ticket says, and not without one" {
+  rule = "stock only moves by a ticket or a withdrawal"
+  changes = [
+    Adjustment { from_grade: none, to_grade: 1, kg: 5 },
+    Adjustment { from_grade: none, to_grade: 1, kg: 6 },
+    Adjustment { from_grade: none, to_grade: 2, kg: 5 },
+    Adjustment { from_grade: 2, to_grade: 1, kg: 5 },
+    Adjustment { from_grade: 2, to_grade: 3, kg: 5 },
+    Adjustment { from_grade: 2, to_grade: none, kg: 5 },
+    Adjustment { from_grade: 2, to_grade: none, kg: 6 },
+  ]
+
+  for made in changes {
+    expect broken_by("op-ann", state => state.edit_ledger(:corn, ledger => ledger.adjust(made)))
+      == rule
+    expect broken_by("op-ann", state => state.tickets.insert("A2", ticket_by("op-ann", made)))
+      == rule
+    for filed in changes {
+      broken = broken_by("op-ann", state => {
+        state.tickets.insert("A2", ticket_by("op-ann", filed))
+        state.edit_ledger(:corn, ledger => ledger.adjust(made))
+      })
+
+      expect broken == if filed == made { "" } else { rule }
+    }
+  }
+}
+
+test "a withdrawal ships no more than comes off its receipt, and nothing comes in unrecorded" {
+  rule = "stock only moves by a ticket or a withdrawal"
+  sale = Adjustment { from_grade: 2, to_grade: none, kg: 1 }
+  expect rule == broken_by("bob", state => {
+    withdraw_as_bob(edit state)
+    state.edit_ledger(:corn, ledger => ledger.adjust(sale))
+  })
+
+  // This leaves the stock as it was, but not the totals.
+  expect rule == broken_by("op-ann", state => state.edit_ledger(:corn, ledger => {
+    ledger.adjust(sale)
+    ledger.adjust(Adjustment { from_grade: none, to_grade: 2, kg: 1 })
+  }))
 }

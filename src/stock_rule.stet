@@ -1,0 +1,58 @@
+// The rule that ties a grain's books to its tickets (R2, R6, R15). Only `State.rules` uses this, so
+// it shares nothing with the code that moves the stock.
+part of state
+
+// A withdrawal has no ticket. It takes as much off the receipts as off the stock, so it leaves the
+// warehouse's own grain as it was.
+fn stock_follows_tickets(before: State, after: State, grain: Grain) -> Bool {
+  (was, now) = (before.ledger(grain), after.ledger(grain))
+  received = after.tickets.total_change(before.tickets, ticket => kg_received(ticket, grain))
+  bought = after.tickets.total_change(before.tickets, ticket => kg_bought(ticket, grain))
+
+  // A withdrawal may take more from a grade than the tickets do, and `bought` fixes how much in
+  // all.
+  no_grade_gains_more = grades.all(grade => {
+    gained = after.tickets.total_change(before.tickets, ticket => kg_gained(ticket, grain, grade))
+    i128(now.stock[grade - 1]) - i128(was.stock[grade - 1]) <= gained
+  })
+
+  no_grade_gains_more
+    and received == i128(now.received_kg) - i128(was.received_kg)
+    and bought == i128(own_kg(now)) - i128(own_kg(was))
+}
+
+// The warehouse's own grain, which no receipt is for.
+fn own_kg(ledger: Ledger) -> Int { ledger.stock.sum() - ledger.outstanding.sum() }
+
+// What a ticket says of the stock. A grade of none is outside the warehouse.
+data Movement { grain: Grain, from: Grade?, to: Grade?, kg: Amount }
+
+fn movement_of(ticket: Ticket) -> Movement {
+  match ticket {
+    :load(record) => {
+      load = record.load.value
+      Movement { grain: load.grain, from: none, to: load.grade, kg: record.kg }
+    }
+    :adjustment(record) => {
+      change = record.change.value
+      Movement { grain: record.grain, from: change.from_grade, to: change.to_grade, kg: change.kg }
+    }
+  }
+}
+
+fn kg_received(ticket: Ticket, grain: Grain) -> Int {
+  moved = movement_of(ticket)
+  if moved.grain == grain and moved.from is none { moved.kg } else { 0 }
+}
+
+// It's negative for a sale or a loss.
+fn kg_bought(ticket: Ticket, grain: Grain) -> Int {
+  if ticket is :load(_) { 0 } else { -kg_gained(ticket, grain, none) }
+}
+
+// It's negative for the grade that the grain leaves.
+fn kg_gained(ticket: Ticket, grain: Grain, grade: Grade?) -> Int {
+  moved = movement_of(ticket)
+  if moved.grain != grain { return 0 }
+  if moved.to == grade { moved.kg } else if moved.from == grade { -moved.kg } else { 0 }
+}
