@@ -11,9 +11,10 @@ pub fn check_operator(name: Str) {
 
 // To a caller who may not see it, a receipt doesn't exist.
 pub fn visible_receipt(state: State, caller: Str, id: Int) -> Receipt {
-  claim if succeeds {
-    state.receipts.row(id) == result
-      and (caller.starts_with("op-") or result.holder == caller or result.pledge?.lender == caller)
+  claim if shown_to(caller, state, id) is some(shown) {
+    succeeds and result == shown
+  } else {
+    fails Refusal.not_found
   }
 
   receipt = state.receipts.get(id) else fail Refusal.not_found
@@ -27,9 +28,40 @@ pub fn visible_receipt(state: State, caller: Str, id: Int) -> Receipt {
 // Returns the first `count` receipts with ids above `after` that the caller may see, with their
 // ids.
 pub fn visible_receipts(state: State, caller: Str, after: Int, count: Int) -> List<(Int, Receipt)> {
+  claim every (id, receipt) in result { shown_to(caller, state, id) == receipt }
+  claim every (id, _) in result { id > after }
+  claim result.size <= max(count, 0)
+  claim every at in 1..result.size { result[at - 1].0 < result[at].0 }
+  claim every id: Int {
+    if id > after and shown_to(caller, state, id) is not none {
+      result.any(row => row.0 == id) or (result.size >= count and result.all(row => row.0 < id))
+    }
+  }
+
   if is_operator(caller) {
     return state.receipts.all().after(after).limit(count).to_list()
   }
 
-  state.receipts.all_with_key(it => it.party, caller).after(after).limit(count).to_list()
+  walk = state.receipts.all_with_key(it => it.party, caller).after(after)
+  spec rows = walk.plan.rows
+  prove walk.plan.is_exact
+  prove every id: Int {
+    if rows.get(id) is not none { id > after }
+  }
+
+  prove every id: Int {
+    if id > after and shown_to(caller, state, id) is not none { rows.get(id) is not none }
+  }
+
+  found = walk.limit(count).to_list()
+  prove every (id, _) in found { rows.get(id) is not none }
+  found
+}
+
+// R8 in the spec's own words: the receipt with this id, if there's one that the caller may see.
+pub spec fn shown_to(caller: Str, state: State, id: Int) -> Receipt? {
+  receipt = state.receipts.row(id) else return none
+  may_see =
+    caller.starts_with("op-") or receipt.holder == caller or receipt.pledge?.lender == caller
+  if may_see { receipt } else { none }
 }
