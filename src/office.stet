@@ -1,10 +1,10 @@
 // What each call does to the stored data. Each function makes its checks in the order of the spec's
 // list of failures, from line 8 on, and runs in one change to the store, which a refusal discards.
 import format
-import ./access { check_operator, visible_receipt }
-import ./cover { Adjustment, adjust }
+import ./access { check_operator, shown_to, visible_receipt }
+import ./cover { Adjustment, adjust, draw }
 import ./grain { GradeList, Grain }
-import ./receipt { Receipt, Terms, check_party }
+import ./receipt { Receipt, Terms, check_party, may_pledge, may_release, may_use }
 import ./refusal { Refusal }
 import ./shrink { credited_kg }
 import ./state { State }
@@ -15,7 +15,7 @@ pub data Limits {
   tickets: Size = 1_000_000,
   receipts: Size = 1_000_000,
   open_receipts_per_holder: Size = 10_000,
-}
+} where open_receipts_per_holder <= 10_000
 
 // `callers` is the names in TOKENS.
 pub data Office { callers: Set<Text>, limits: Limits }
@@ -33,7 +33,7 @@ pub fn Office.take_load(
     == (@may_file(old state, operator, id)
       and @callers.has(load.holder)
       and credited_kg(load.gross_kg - load.tare_kg, load.moisture, load.grain.base_moisture) > 0
-      and @has_room(old state, load.holder))
+      and @has_room(old state, (old state).count_open_receipts(load.holder)))
 
   check_operator(operator)
   check_party(@callers, load.holder)
@@ -76,7 +76,9 @@ pub fn Office.adjust(
   @file(edit state, id, :adjustment(record))
 }
 
-// Each action returns the receipt as it leaves it.
+// Each action returns the receipt as it leaves it. Its claims say that a receipt that the caller
+// may not see is refused like one that doesn't exist, when the action is allowed, and what it
+// saves.
 pub fn Office.pledge(
   self,
   edit state: State,
@@ -86,6 +88,17 @@ pub fn Office.pledge(
   lender: Str,
 ) -> Receipt {
   require lender != caller
+  claim if shown_to(caller, old state, id) is none { fails Refusal.not_found }
+  claim if (old state).receipts.row(id) is some(was) {
+    succeeds == (may_pledge(was, caller, terms, lender) and @callers.has(lender))
+  }
+
+  claim if succeeds and (old state).receipts.row(id) is some(was) {
+    state.receipts.row(id) == result
+      and result.kg == was.kg
+      and result.pledge?.lender == lender
+      and result.pledged_kg() == was.pledged_kg() + terms.kg
+  }
 
   var receipt = visible_receipt(state, caller, id)
   receipt.pledge_to(caller, terms, lender, @callers)
@@ -94,6 +107,12 @@ pub fn Office.pledge(
 }
 
 pub fn Office.release(self, edit state: State, caller: Str, id: Int, terms: Terms) -> Receipt {
+  claim if shown_to(caller, old state, id) is none { fails Refusal.not_found }
+  claim if (old state).receipts.row(id) is some(was) { succeeds == may_release(was, caller, terms) }
+  claim if succeeds and (old state).receipts.row(id) is some(was) {
+    state.receipts.row(id) == result and result.pledged_kg() == was.pledged_kg() - terms.kg
+  }
+
   var receipt = visible_receipt(state, caller, id)
   receipt.release(caller, terms)
   state.receipts.put(id, receipt)
@@ -109,6 +128,25 @@ pub fn Office.transfer(
   terms: Terms,
   to: Str,
 ) -> (Receipt, Int) {
+  claim if shown_to(caller, old state, id) is none { fails Refusal.not_found }
+  claim if (old state).receipts.row(id) is some(was)
+      and (old state).count_open_receipts(to) returns held {
+    // Moving a whole receipt to its own holder closes one as it opens another.
+    closed = if to == caller and terms.kg == was.kg { 1 } else { 0 }
+    succeeds
+      == (may_use(was, caller, terms.version, terms.kg)
+        and @callers.has(to)
+        and @has_room(old state, held - closed))
+  }
+
+  claim if succeeds {
+    state.receipts.row(id) == result.0
+      and state.receipts.row(result.1) is some(issued)
+      and issued.holder == to
+      and issued.kg == terms.kg
+      and issued.parent == id
+  }
+
   var receipt = visible_receipt(state, caller, id)
   part = receipt.transfer(id, caller, terms, to, @callers)
   state.receipts.put(id, receipt)
@@ -123,6 +161,21 @@ pub fn Office.withdraw(
   id: Int,
   terms: Terms,
 ) -> (Receipt, GradeList) {
+  claim if shown_to(caller, old state, id) is none { fails Refusal.not_found }
+  claim if (old state).receipts.row(id) is some(was) {
+    succeeds == may_use(was, caller, terms.version, terms.kg)
+  }
+
+  claim if succeeds and (old state).receipts.row(id) is some(was) {
+    ledger = (old state).ledger(was.grain)
+    state.receipts.row(id) == result.0
+      and result.0.kg == was.kg - terms.kg
+      and result.1 == draw(ledger.stock, ledger.outstanding, was.grade, terms.kg)
+      and every at in 0..5 {
+        state.ledger(was.grain).stock[at] == ledger.stock[at] - result.1[at]
+      }
+  }
+
   var receipt = visible_receipt(state, caller, id)
   receipt.withdraw(caller, terms)
   state.receipts.put(id, receipt)
@@ -133,7 +186,7 @@ pub fn Office.withdraw(
 // A transfer saves the old receipt first, so that closing it makes room for the new one.
 fn Office.issue(self, edit state: State, take receipt: Receipt) -> Int {
   id = state.receipts.size() + 1
-  held = state.receipts.count_by(it => it.open_holder, receipt.holder)
+  held = state.count_open_receipts(receipt.holder)
   if id > @limits.receipts or held >= @limits.open_receipts_per_holder {
     fail Refusal.limit_reached
   }
@@ -156,8 +209,7 @@ spec fn Office.may_file(self, state: State, operator: Str, id: Str) -> Bool {
     and state.tickets.size() < @limits.tickets
 }
 
-// Whether one more receipt for this holder would be within the limits.
-spec fn Office.has_room(self, state: State, holder: Str) -> Bool {
-  state.receipts.size() < @limits.receipts
-    and state.receipts.count_by(it => it.open_holder, holder) < @limits.open_receipts_per_holder
+// Whether one more receipt is within the limits, for a holder who has `held` other open ones.
+spec fn Office.has_room(self, state: State, held: Int) -> Bool {
+  state.receipts.size() < @limits.receipts and held < @limits.open_receipts_per_holder
 }

@@ -32,7 +32,12 @@ pub fn Receipt.new(grain: Grain, grade: Grade, holder: Str, kg: Amount) -> Recei
 
 pub fn Receipt.is_open(self) -> Bool { @kg > 0 }
 
-pub fn Receipt.pledged_kg(self) -> Balance { @pledge?.kg else 0 }
+pub fn Receipt.pledged_kg(self) -> Balance {
+  // Other claims and the rules on every change go by this.
+  claim if @pledge is some(pledge) { result == pledge.kg } else { result == 0 }
+
+  @pledge?.kg else 0
+}
 
 pub fn Receipt.is_pledged_to(self, name: Str) -> Bool {
   @pledge is some(pledge) and pledge.lender == name
@@ -41,10 +46,7 @@ pub fn Receipt.is_pledged_to(self, name: Str) -> Bool {
 // R12. `parties` is the names that a request may give.
 pub fn Receipt.pledge_to(edit self, caller: Str, terms: Terms, lender: Str, parties: Set<Text>) {
   require lender != caller
-  claim succeeds
-    == (may_use(old self, caller, terms.version, terms.kg)
-      and parties.has(lender)
-      and (old @pledge is none or (old @pledge)?.lender == lender))
+  claim succeeds == (may_pledge(old self, caller, terms, lender) and parties.has(lender))
   claim if succeeds {
     @pledge?.lender == lender and @pledged_kg() == (old self).pledged_kg() + terms.kg
   }
@@ -60,11 +62,7 @@ pub fn Receipt.pledge_to(edit self, caller: Str, terms: Terms, lender: Str, part
 
 // R13.
 pub fn Receipt.release(edit self, caller: Str, terms: Terms) {
-  claim succeeds
-    == (old @pledge is some(pledge)
-      and pledge.lender == caller
-      and terms.version == old @version
-      and terms.kg <= pledge.kg)
+  claim succeeds == may_release(old self, caller, terms)
   claim if succeeds { @pledged_kg() == (old self).pledged_kg() - terms.kg }
 
   if not @is_pledged_to(caller) { fail Refusal.forbidden }
@@ -120,10 +118,22 @@ pub fn Receipt.withdraw(edit self, caller: Str, terms: Terms) {
 }
 
 // R9 to R11, from the receipt's fields alone, so that it shares nothing with the checks below.
-spec fn may_use(receipt: Receipt, caller: Str, version: Int, kg: Int) -> Bool {
+pub spec fn may_use(receipt: Receipt, caller: Str, version: Int, kg: Int) -> Bool {
   caller == receipt.holder
     and version == receipt.version
     and kg <= receipt.kg - (receipt.pledge?.kg else 0)
+}
+
+pub spec fn may_pledge(receipt: Receipt, caller: Str, terms: Terms, lender: Str) -> Bool {
+  may_use(receipt, caller, terms.version, terms.kg)
+    and (receipt.pledge is none or receipt.pledge?.lender == lender)
+}
+
+pub spec fn may_release(receipt: Receipt, caller: Str, terms: Terms) -> Bool {
+  receipt.pledge is some(pledge)
+    and pledge.lender == caller
+    and terms.version == receipt.version
+    and terms.kg <= pledge.kg
 }
 
 pub fn check_party(parties: Set<Text>, name: Str) {

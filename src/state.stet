@@ -31,6 +31,21 @@ ReceiptIndexes is store.Indexes<Int, Receipt> {
   }
 }
 
+// What counts toward a holder's limit.
+spec fn State.open_receipts(self, holder: Str) -> SpecMap<Int, Receipt> {
+  @receipts.rows_with(it => it.open_holder, holder)
+}
+
+pub fn State.count_open_receipts(self, holder: Str) -> Int {
+  claim result == min(@open_receipts(holder).size(), 1 << 50)
+  claim every id: Int {
+    (@open_receipts(holder).get(id) is not none)
+      == (@receipts.row(id) is some(receipt) and receipt.holder == holder and receipt.kg > 0)
+  }
+
+  @receipts.count_by(it => it.open_holder, holder)
+}
+
 // A grain has no row until some of it first comes in.
 pub fn State.ledger(self, grain: Grain) -> Ledger { @ledgers.get(grain.name) else Ledger() }
 
