@@ -3,18 +3,18 @@ import json
 import random { Rng }
 import server/scenarios { Reply, kill, start }
 import ./model { Action, Books, Load, Model, Move, Paper, Verb, callers }
-import ./scene { client, with_server }
+import ./scene { client, expect_error, expect_json, listed, with_callers }
 
 with scenarios
 
 test "the server agrees with the model" (seed: u64) {
   set_time_limit(120s)
-  with_server(() => _ = compare(seed, 25))
+  with_callers(callers, () => _ = compare(seed, 25))
 }
 
 test "they agree over a long run, which meets every outcome" {
   set_time_limit(120s)
-  with_server(() => {
+  with_callers(callers, () => {
     expect compare(2027, 500).keys().sorted().join(" ")
       == "bad_field closed duplicate_ticket forbidden "
         + "insufficient not_found ok other_lender pledged stale_version uncovered unknown_party zero_weight"
@@ -27,15 +27,21 @@ fn compare(seed: u64, calls: Int) -> Set<Text> {
   for step in 0..calls {
     ticket = "T{if rng.below(8) == 0 { rng.below(step + 1) } else { step }}"
     grain = if rng.below(3) > 0 { "corn" } else { pick(edit rng, ["wheat", "soybeans"]) }
+    sender = if rng.below(8) == 0 {
+      pick(edit rng, callers)
+    } else {
+      pick(edit rng, ["op-ann", "op-al"])
+    }
+
     (reply, outcome) = match rng.below(10) {
       0 | 1 => {
         load = random_load(edit rng, ticket, grain)
-        (client("op-ann").post("/loads", json.encode(load)), plain.load(load))
+        (client(sender).post("/loads", json.encode(load)), plain.load(sender, load))
       }
       2 | 3 => {
         (from_grade, to_grade) = (random_grade(edit rng), random_grade(edit rng))
         move = Move { ticket, grain, from_grade, to_grade, kg: 1 + rng.below(8) }
-        (client("op-ann").post("/adjustments", json.encode(move)), plain.adjust(move))
+        (client(sender).post("/adjustments", json.encode(move)), plain.adjust(sender, move))
       }
       else => {
         action = random_action(edit rng, plain.papers)
@@ -44,13 +50,17 @@ fn compare(seed: u64, calls: Int) -> Set<Text> {
     }
 
     expect outcome == if reply.status() < 300 { "ok" } else { reply.text_at("error") }
+    if outcome == "ok" { expect_json(reply, reply.status(), plain.reply) }
     outcomes.add(outcome)
     if rng.below(50) == 0 {
       kill()
       start([])
     }
 
-    expect_same(plain, pick(edit rng, callers))
+    viewer = pick(edit rng, callers)
+    expect_same(plain, viewer)
+    expect_same_ticket(plain, viewer, "T{rng.below(step + 1)}")
+    expect_same_page(plain, viewer, rng.below(plain.papers.size + 1), 1 + rng.below(3))
   }
 
   outcomes
@@ -66,6 +76,21 @@ fn expect_same(plain: Model, viewer: Str) {
   papers = json.decode<List<Paper>>(client(viewer).get("/receipts?limit=500").json_at("receipts"))
   expect papers == plain.papers.filter(paper => paper.is_visible_to(viewer))
   expect papers.all(paper => 0 <= paper.pledged_kg <= paper.kg)
+}
+
+fn expect_same_ticket(plain: Model, viewer: Str, ticket: Str) {
+  reply = client(viewer).get("/tickets/{ticket}")
+  if not viewer.starts_with("op-") { return expect_error(reply, 403, "forbidden") }
+  record = plain.tickets.get(ticket) else return expect_error(reply, 404, "not_found")
+  expect_json(reply, 200, record)
+}
+
+fn expect_same_page(plain: Model, viewer: Str, after: Int, limit: Int) {
+  ids = plain.papers
+    .filter(paper => paper.id > after and paper.is_visible_to(viewer))
+    .map(paper => paper.id)
+  next = if ids.size > limit { "{ids[limit - 1]}" } else { "null" }
+  expect listed(viewer, "?after={after}&limit={limit}") == (copy ids.first_items(limit), next)
 }
 
 fn send(action: Action) -> Reply {

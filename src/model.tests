@@ -48,11 +48,12 @@ pub data Books is Json {
 
 pub type Model {
   pub readonly papers: List<Paper> = [],
-  tickets: List<Text> = [],
+  pub readonly tickets: Map<Text, Text> = Map(),  // each one's record, as JSON
+  pub readonly reply: Text = "",                  // the JSON for the last call that succeeded
   entries: List<Entry> = [],
 }
 
-pub const callers: List<Text> = ["op-ann", "bob", "cy", "dee"]
+pub const callers: List<Text> = ["op-ann", "op-al", "opal", "bob", "cy", "dee"]
 
 pub fn Model.new() -> Model { Model {} }
 
@@ -76,8 +77,17 @@ pub fn Paper.is_visible_to(self, caller: Str) -> Bool {
   caller.starts_with("op-") or @holder == caller or @lender == caller
 }
 
+// Joins the fields of two JSON objects.
+fn joined(first: Str, second: Str) -> Text { "{first.trim_suffix("}")},{second[1..]}" }
+
+fn Model.file(edit self, ticket: Str, request: Str, more: Str) {
+  @reply = joined(request, more)
+  @tickets[ticket] = @reply
+}
+
 // Each call returns the word of its error, or "ok".
-pub fn Model.load(edit self, load: Load) -> Text {
+pub fn Model.load(edit self, caller: Str, load: Load) -> Text {
+  if not caller.starts_with("op-") { return "forbidden" }
   if not callers.has(load.holder) { return "unknown_party" }
   if @tickets.has(load.ticket) { return "duplicate_ticket" }
   base = match load.grain {
@@ -91,7 +101,6 @@ pub fn Model.load(edit self, load: Load) -> Text {
   while kg * (1000 - base) > net * (1000 - load.moisture) { kg -= 1 }
   if kg == 0 { return "zero_weight" }
 
-  @tickets.push(load.ticket)
   @entries.push(Entry { grain: load.grain, grade: load.grade, kg, crosses_gate: true })
   @papers.push(Paper {
     id: @papers.size + 1,
@@ -101,11 +110,20 @@ pub fn Model.load(edit self, load: Load) -> Text {
     kg,
   })
 
+  more = json.object()
+    .put("kind", "load")
+    .put("operator", caller)
+    .put("net_kg", net)
+    .put("shrink_kg", net - kg)
+    .put("kg", kg)
+    .put("receipt", @papers.size)
+  @file(load.ticket, json.encode(load), more.finish())
   "ok"
 }
 
-pub fn Model.adjust(edit self, move: Move) -> Text {
+pub fn Model.adjust(edit self, caller: Str, move: Move) -> Text {
   Move { ticket, grain, from_grade, to_grade, kg } = move
+  if not caller.starts_with("op-") { return "forbidden" }
   if from_grade == to_grade { return "bad_field" }
   if @tickets.has(ticket) { return "duplicate_ticket" }
 
@@ -121,7 +139,8 @@ pub fn Model.adjust(edit self, move: Move) -> Text {
 
   if not tried.books(grain).is_covered() { return "uncovered" }
   @entries = tried.entries
-  @tickets.push(ticket)
+  more = json.object().put("kind", "adjustment").put("operator", caller)
+  @file(ticket, json.encode(move), more.finish())
   "ok"
 }
 
@@ -145,6 +164,7 @@ pub fn Model.act(edit self, action: Action) -> Text {
   if @refusal(action) is some(word) { return word }
   var paper = copy @papers[action.id - 1]
   (grain, kg) = (copy paper.grain, action.kg)
+  var extra: Text? = none
   match action.verb {
     :pledge => {
       paper.pledged_kg += kg
@@ -161,21 +181,27 @@ pub fn Model.act(edit self, action: Action) -> Text {
         kg,
         parent: paper.id,
       })
+
+      extra = json.object().put("new_receipt", @papers.size).finish()
     }
     :withdraw => {
       paper.kg -= kg
-      var stock = @books(grain).stock, grade = paper.grade
+      var stock = @books(grain).stock, grade = paper.grade, drawn = List.filled(5, 0)
       for _ in 0..kg {
         while stock[grade - 1] == 0 { grade -= 1 }
         stock[grade - 1] -= 1
+        drawn[grade - 1] += 1
         @entries.push(Entry { grain, grade, kg: -1, crosses_gate: true })
       }
+
+      extra = json.object().put("drawn", drawn).finish()
     }
   }
 
   if paper.pledged_kg == 0 { paper.lender = none }
   if paper.kg == 0 { paper.status = "closed" }
   paper.version += 1
+  @reply = if extra is some(more) { joined(json.encode(paper), more) } else { json.encode(paper) }
   @papers[action.id - 1] = paper
   "ok"
 }

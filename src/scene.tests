@@ -6,15 +6,15 @@ import ./office { Limits }
 
 fn token_of(name: Str) -> Text { "{name}-0123456789abcdef" }
 
-pub fn tokens_setting(names: [Str]) -> Text {
+pub fn tokens_setting(names: [Text]) -> Text {
   "TOKENS=" + names.map(name => "{name}:{token_of(name)}").join(",")
 }
 
-const usual_callers: List<Str> = ["op-ann", "bob", "cy", "dee"]
+const usual_callers: List<Text> = ["op-ann", "bob", "cy", "dee"]
 
 pub fn with_server(scene: fn()) { with_callers(usual_callers, scene) }
 
-pub fn with_callers(names: [Str], scene: fn()) {
+pub fn with_callers(names: [Text], scene: fn()) {
   scenarios.run(main.main, settings: [tokens_setting(names)], scene)
 }
 
