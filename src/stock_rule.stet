@@ -6,6 +6,15 @@ part of state
 // warehouse's own grain as it was.
 fn stock_follows_tickets(before: State, after: State, grain: Grain) -> Bool {
   (was, now) = (before.ledger(grain), after.ledger(grain))
+
+  // This is only for speed, since a call leaves at least two of the grains alone.
+  has_no_ticket = after.tickets.all_new_values(
+    before.tickets,
+    ticket => movement_of(ticket).grain,
+    filed => filed != grain,
+  )
+  if has_no_ticket and was == now { return true }
+
   received = after.tickets.total_change(before.tickets, ticket => kg_received(ticket, grain))
   bought = after.tickets.total_change(before.tickets, ticket => kg_bought(ticket, grain))
 
