@@ -3,6 +3,7 @@
 ## Open questions about the spec
 - **Which address does the service listen on?** The spec gives a port, and allows no variable for a host. Tokens travel in plain HTTP, so it listens on 127.0.0.1 alone, and callers on other machines need a proxy in front.
 - **Who frees a pledge whose lender has been dropped from TOKENS?** By R9 and R16 nobody can, so that grain stays in place until the name is put back. Whoever is later given a dropped name also gets its receipts and pledges.
+- **May callers learn about receipts that they can't see from the other rules?** R8 hides a receipt, but ids show how many there are, `GET /stock` shows each load's and withdrawal's weight to someone who watches it, and a transfer's `limit_reached` shows that `to` has 10,000 open receipts. The spec asks for all three, so they stay.
 
 ## Rules that must always hold
 1. The grain that my receipt promises is in the warehouse, at my grade or better.
@@ -11,6 +12,8 @@
 4. A load is credited once, at its exact dried weight, and a request that I repeat never acts twice.
 5. The books add up: the stock is what came in less what went out, and what's outstanding is what the receipts say.
 6. What I was told is done stays done, even after a crash, and a call that's refused changes nothing.
+7. Only an operator can bring grain onto the books, or regrade or sell it, and a ticket in that operator's name records it.
+8. Every receipt can be traced back to a weighed load, and no id is skipped or used twice.
 
 ## Other rules that a user would notice
 - An id in a path has one spelling, so `/receipts/01` is 404. `after` and `limit` may have leading zeros, but an empty or repeated one is `bad_field`.

@@ -17,24 +17,39 @@ It listens on 127.0.0.1. Weigh in a load for Bob, and have him withdraw some of 
 The data is kept in memory, and each change is synced to disk before it's answered. A million tickets and receipts took about 340 MB, and 2 s to start. Give it 1 GB.
 
 ## What's proved
-- **A wet load's weight (P1).** Shrink gives the greatest weight that the formula allows. Each grain's base moisture is only tested.
+### For every route
+No route can save a change that breaks one of these, and that includes routes added later.
+- **Operators.** Only a caller whose name begins with `op-` files a ticket, and the ticket names that caller. No ticket is changed or deleted.
+- **Loads.** A load's ticket has the net, shrink and credited weights of R1, at its grain's base moisture. Its holder gets a new receipt for the credited weight, of that grain and grade.
+- **New receipts.** Each comes from one new load's ticket, or from a parent of the same grain and grade that loses just that weight. It starts at version 1, with no pledge. Ids run 1, 2, 3 and on, with no gaps.
+- **Changes to receipts.** Only its lender lowers a pledge or takes their name off it, and only its holder spends or pledges a receipt. A pledge never exceeds its receipt. Each change raises the version by 1, and no receipt grows, changes its holder or is deleted.
+- **The books.** Every grain is covered, its stock is what came in less what went out, and what's outstanding moves exactly with the receipts of that grain and grade. Stock moves only as a new ticket says, or by shipping as much as comes off the receipts.
+
+These are about each change, so they don't go back over rows that an earlier release saved. A single receipt's or grain's figures are kept right by its type. The other rules are also checked as each change is made, and a change that broke one would get 500 and save nothing.
+
+### Of the functions that decide a call
+- **A wet load's weight (P1).** Shrink gives the greatest weight that the formula allows.
 - **Adjustments (P2).** One is allowed exactly when the source holds enough and the grain stays covered, and it moves just the weight asked.
 - **What a withdrawal draws (P3).** It's the weight asked, from stock that's there, of the receipt's grade first and then each better one, and it leaves the grain covered.
-- **Who may act (P4).** A receipt allows a withdrawal exactly when its holder asks, with the current version, for no more than the free weight. Pledges, transfers and releases have claims of the same kind.
-- **The books.** Every grain is covered, its stock is what came in less what went out, and what's outstanding moves exactly with the receipts of that grain and grade.
-- **Receipts.** No route lowers a pledge or changes its lender for anyone but that lender, or spends or pledges a receipt for anyone but its holder. A pledge never exceeds its receipt. Each change to a receipt raises its version by 1, and none is deleted or changes its holder.
-- **Tickets.** No route changes or deletes one.
-- **Privacy.** Looking up one receipt gives it only to an operator, its holder or its lender. Lists of receipts are only tested.
+- **Who may act (P4).** A receipt allows a withdrawal exactly when its holder asks, with the current version, for no more than the free weight.
+- **A valid call is accepted.** A load, an adjustment and each of the four actions succeed exactly when the spec's rules and limits allow them. An action saves the weight that it was given, for the lender or new holder that it was given.
+- **The limits.** The program starts its server with the spec's: 1,000,000 tickets, 1,000,000 receipts and 10,000 open receipts of one holder.
+- **Privacy.** A lookup gives a receipt exactly to operators, its holder and its lender. For anyone else, a lookup or an action gets the same `not_found` as for an id that doesn't exist. A page has just the receipts that its caller may see, in order, with none skipped, and has a `next` exactly when they may see more. Both routes ask on behalf of the real caller.
+- **The check on operators' routes** admits exactly the names that begin with `op-`.
 
-P1 to P4 and privacy are proved of the functions that decide them. That each route passes those the request's values, and uses their answers, is only tested. The books, receipts and tickets are proved for every route.
-
-The proofs take the store and the sign-in library on trust. The rules about receipts, tickets and outstanding totals are also checked on every change.
+### Where the proofs stop
+- That each route passes the request's values to those functions and sends their answers, and that the server passes its limits on, is only tested. So is that `GET /tickets` makes the check for an operator, and which refusal a call gets, apart from `not_found` for a hidden receipt and P2's two.
+- Most claims are about calls that return, so they don't rule out a panic, which would get 500 and save nothing. P1 to P4 do rule one out.
+- Privacy doesn't cover timing, or what the spec itself tells every caller (NOTES.md).
+- The proofs take the store and the sign-in library on trust.
 
 ## What's only tested
-- Reading requests, writing replies, the order of refusals, who is an operator, receipt ids, paging and the limits.
-- Random sequences of calls, against a plain model that was written from the spec (P5).
+- Reading requests, with each field's type and range, writing replies, and the order of refusals.
+- Random sequences of calls from two operators and four other callers, against a plain model that was written from the spec (P5). It compares the replies, the books, tickets and pages.
+- That an outsider is sent the same bytes by every route, in two runs that differ only in someone else's pledge, transfer or load.
+- That the rules on every change do refuse a bad one.
 - Calls at the same time (P6), and a kill, a power loss or a failing disk during each kind of change (P7).
-- test/built_program.py runs the real program under load and kills it. slow/full_size.py fills it to a million tickets and receipts, which takes about two minutes.
+- test/built_program.py runs the real program under load and kills it. slow/full_size.py fills it to a million tickets and receipts, which takes a few minutes.
 
 ## The code
-The arithmetic is in src/shrink.stet and src/cover.stet, and the two kinds of row that have rules are in src/ledger.stet and src/receipt.stet. src/office.stet puts them together for each call, and src/state.stet has the rules on every change. src/wire.stet, src/fields.stet and the `_routes` files are the HTTP side.
+The arithmetic is in src/shrink.stet and src/cover.stet, and the two kinds of row that have rules are in src/ledger.stet and src/receipt.stet. src/office.stet puts them together for each call, src/access.stet says who may see what, and src/state.stet and src/stock_rule.stet have the rules on every change. src/wire.stet, src/fields.stet and the `_routes` files are the HTTP side.

@@ -32,6 +32,8 @@ pub fn visible_receipts(state: State, caller: Str, after: Int, count: Int) -> Li
   claim every (id, _) in result { id > after }
   claim result.size <= max(count, 0)
   claim every at in 1..result.size { result[at - 1].0 < result[at].0 }
+
+  // One is left out only if the list is full before its turn.
   claim every id: Int {
     if id > after and shown_to(caller, state, id) is not none {
       result.any(row => row.0 == id) or (result.size >= count and result.all(row => row.0 < id))
@@ -43,6 +45,8 @@ pub fn visible_receipts(state: State, caller: Str, after: Int, count: Int) -> Li
   }
 
   walk = state.receipts.all_with_key(it => it.party, caller).after(after)
+
+  // Before its limit, the walk has every visible receipt above `after`, and none below.
   spec rows = walk.plan.rows
   prove walk.plan.is_exact
   prove every id: Int {
