@@ -34,7 +34,7 @@ These are about each change, so they don't go back over rows that an earlier rel
 - **Who may act (P4).** A receipt allows a withdrawal exactly when its holder asks, with the current version, for no more than the free weight.
 - **A valid call is accepted.** A load, an adjustment and each of the four actions succeed exactly when the spec's rules and limits allow them. An action saves the weight that it was given, for the lender or new holder that it was given.
 - **The limits.** The program starts its server with the spec's: 1,000,000 tickets, 1,000,000 receipts and 10,000 open receipts of one holder.
-- **Privacy.** A lookup gives a receipt exactly to operators, its holder and its lender. For anyone else, a lookup or an action gets the same `not_found` as for an id that doesn't exist. A page has just the receipts that its caller may see, in order, with none skipped, and has a `next` exactly when they may see more. Both routes ask on behalf of the real caller.
+- **Privacy.** A lookup gives a receipt exactly to operators, its holder and its lender. For anyone else, a lookup or an action gets the same `not_found` as for an id that doesn't exist. A page has just the receipts that its caller may see, in order, with none skipped, and has a `next` exactly when they may see more. The two routes that show receipts ask on behalf of the real caller.
 - **The check on operators' routes** admits exactly the names that begin with `op-`.
 
 ### Where the proofs stop
