@@ -34,3 +34,16 @@ test "the path and the method are judged before the body's size" {
     expect client("bob").call("GET", "/stock/corn", large[1..]).status() == 200
   })
 }
+
+test "a call by a name with a port gets the spec's refusals" {
+  with_server(() => {
+    for (name, path, status, word) in [
+      ("eve", "/stock/corn", 401, "unauthorized"),
+      ("bob", "/nowhere", 404, "not_found"),
+      ("bob", "/loads", 405, "method_not_allowed"),
+    ] {
+      reply = client(name).with_header("host", "grain.example.com:8080").get(path)
+      expect_error(reply, status, word)
+    }
+  })
+}
