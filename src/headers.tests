@@ -7,8 +7,8 @@ with scenarios
 
 type Header = (Text, Text)
 
-// A stranger, a farmer and an operator each send three methods to every path. So each route succeeds
-// for someone, and others are refused for their token, method or role.
+// A stranger, a farmer and an operator each send three methods to every path. So each route
+// succeeds for someone, and others are refused for their token, method or role.
 fn replies_with(headers: [Header]) -> List<Text> {
   fields = `"grain":"corn","holder":"bob","lender":"op-ann","to":"cy","kg":1`
   weights = `"grade":1,"gross_kg":9,"tare_kg":0,"moisture":0`

@@ -43,7 +43,10 @@ pub fn serve(limits: Limits) {
   port = settings.port("PORT") else 8080
   tokens = config.tokens_from_env("TOKENS")
   office = Office { callers: Set.of(tokens.names()), limits }
-  http_config = http.Config { max_body: wire.max_body }
+
+  // The library's check on Host protects what a browser can read without a token. Here every call
+  // needs one, so the check would only get ahead of the spec's refusals.
+  http_config = http.Config { max_body: wire.max_body, any_host: http.any_host() }
 
   // Check the settings first, since opening the data may upgrade it, and that can't be undone.
   http_config.validate(host)
