@@ -1,4 +1,4 @@
-import server/scenarios { anonymous }
+import server/scenarios { Reply, anonymous }
 import ./scene { client, expect_error, with_server }
 
 with scenarios
@@ -45,5 +45,25 @@ test "a call by a name with a port gets the spec's refusals" {
       reply = client(name).with_header("host", "grain.example.com:8080").get(path)
       expect_error(reply, status, word)
     }
+  })
+}
+
+// A page's `fetch` sends a body as plain text unless it names a type.
+fn adjust_from_page(name: Str) -> Reply {
+  client(name)
+    .with_header("origin", "https://office.example.com")
+    .with_header("cookie", "theme=dark")
+    .post(
+      "/adjustments",
+      `{"ticket":"A1","grain":"corn","from_grade":null,"to_grade":1,"kg":5}`,
+      :text,
+    )
+}
+
+test "a write from a web page is judged by its token" {
+  with_server(() => {
+    expect adjust_from_page("op-ann").status() == 201
+    expect_error(adjust_from_page("bob"), 403, "forbidden")
+    expect_error(adjust_from_page("eve"), 401, "unauthorized")
   })
 }
