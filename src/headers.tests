@@ -56,3 +56,21 @@ test "no reply depends on the name that the service is called by" {
   name = each("localhost", "grain", "grain.example.com", "10.0.0.5", "[::1]")
   expect_same_replies([("host", name + each("", ":443", ":8080"))])
 }
+
+test "no reply depends on what a browser adds" {
+  set_time_limit(120s)
+  (origin, site) = each(
+    ("https://office.example.com", ""),
+    ("https://office.example.com", "same-site"),
+    ("", "cross-site"),
+    ("null", "cross-site"),
+  )
+
+  // An empty value leaves a header out.
+  expect_same_replies([
+    ("origin", origin),
+    ("sec-fetch-site", site),
+    ("cookie", each("", "theme=dark")),
+    ("content-type", each("application/json", "text/plain", "application/x-www-form-urlencoded")),
+  ])
+}
