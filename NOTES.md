@@ -21,6 +21,7 @@
 - A null in a field that can't be null is `bad_field`. Any string that isn't a caller's name, even an empty one, is `unknown_party`.
 - A holder at 10,000 open receipts may still transfer a whole one to themselves, since that closes one as it opens another.
 - An `idempotency-key` header is ignored. A GET route also answers HEAD.
+- A call is judged by its token, whatever its `origin` or cookies. No CORS headers are sent, so a page on another site still needs a proxy that adds them.
 - The service answers to any host name. If HOSTS is set, a name that it doesn't list gets 421.
 - PORT is 8080 and DATA is `data` if they aren't set. The service won't start without TOKENS, or if a token is listed twice. It doesn't enforce a token's form, but logs a warning if one is under 16 bytes.
 - The server library's own protections apply. A path of over 4,096 bytes gets 414, and a public address that keeps sending wrong tokens of under 16 bytes gets 429 in place of 401. The library also reads its own optional variables, such as HOSTS and STET_MEMORY.
