@@ -181,8 +181,11 @@ fn owed_on(receipt: Receipt, grain: Grain, grade: Grade) -> Int {
   if receipt.grain == grain and receipt.grade == grade { receipt.kg } else { 0 }
 }
 
+// R13: whatever is still pledged stays with the same lender.
 fn is_release(was: Receipt, now: Receipt) -> Bool {
-  now.kg == was.kg and now.pledged_kg() < was.pledged_kg()
+  now.kg == was.kg
+    and now.pledged_kg() < was.pledged_kg()
+    and (now.pledge is none or now.pledge?.lender == was.pledge?.lender)
 }
 
 fn is_next_version(was: Receipt, now: Receipt) -> Bool {

@@ -104,6 +104,21 @@ test "only its holder spends a receipt" {
     == "only its holder spends or pledges a receipt"
 }
 
+test "a lender can't pass the rest of a pledge to someone else" {
+  rule = "only its holder spends or pledges a receipt"
+  for (lender, broken) in [("cy", ""), ("dee", rule)] {
+    expect broken == broken_by("cy", state => {
+      // This is receipt 1 at its next version, with 2 kg pledged.
+      var lowered = Receipt(:corn, 2, "bob", 100)
+      for version in [1, 2] {
+        lowered.pledge_to("bob", Terms { version, kg: 1 }, lender, parties())
+      }
+
+      state.receipts.put(1, lowered)
+    })
+  }
+}
+
 test "a receipt can't skip a version, change hands or be deleted" {
   rule = "a receipt only moves on to its next version"
   expect rule == broken_by("cy", state => {
