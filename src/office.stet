@@ -35,6 +35,12 @@ pub fn Office.take_load(
       and credited_kg(load.gross_kg - load.tare_kg, load.moisture, load.grain.base_moisture) > 0
       and @has_room(old state, (old state).count_open_receipts(load.holder)))
 
+  // It files the load that it was given, under its own ticket. The rules on every change then
+  // settle its weights, its receipt and the stock.
+  claim if succeeds {
+    state.tickets.row(id) == result and result is :load(filed) and filed.load.value == load
+  }
+
   check_operator(operator)
   check_party(@callers, load.holder)
   if state.tickets.has(id) { fail Refusal.duplicate_ticket }
@@ -68,6 +74,14 @@ pub fn Office.adjust(
     == (@may_file(old state, operator, id)
       and adjust((old state).ledger(grain).stock, (old state).ledger(grain).outstanding, change).0
         == :allowed)
+
+  // As for a load, the rules on every change tie the stock to this ticket.
+  claim if succeeds {
+    state.tickets.row(id) == result
+      and result is :adjustment(filed)
+      and filed.grain == grain
+      and filed.change.value == change
+  }
 
   check_operator(operator)
   if state.tickets.has(id) { fail Refusal.duplicate_ticket }
