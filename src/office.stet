@@ -155,6 +155,7 @@ pub fn Office.transfer(
 
   claim if succeeds {
     state.receipts.row(id) == result.0
+      and result.0.pledge == (old state).receipts.row(id)?.pledge
       and state.receipts.row(result.1) is some(issued)
       and issued.holder == to
       and issued.kg == terms.kg
@@ -184,6 +185,7 @@ pub fn Office.withdraw(
     ledger = (old state).ledger(was.grain)
     state.receipts.row(id) == result.0
       and result.0.kg == was.kg - terms.kg
+      and result.0.pledge == was.pledge
       and result.1 == draw(ledger.stock, ledger.outstanding, was.grade, terms.kg)
       and every at in 0..5 {
         state.ledger(was.grain).stock[at] == ledger.stock[at] - result.1[at]
