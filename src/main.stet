@@ -22,6 +22,9 @@ const host = "127.0.0.1"
 const store_options = saved_state.Options { idempotency_key_ttl: 0s }
 
 fn add_routes(edit router: http.Router<Text>) {
+  // No route is open to a stranger, which is why `serve` can do without the check on Host.
+  claim before http.Router.adds(_, route, _) { route.entry is :credential }
+
   action_routes.add_routes(edit router)
   receipt_routes.add_routes(edit router)
   stock_routes.add_routes(edit router)

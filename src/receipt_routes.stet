@@ -54,6 +54,7 @@ pub fn read_id(text: Str) -> Int {
 
 fn show_receipt(caller: SignedIn<Text>, request: Request, id: Str) -> ReceiptReply {
   claim before visible_receipt(_, viewer, _) { viewer == caller.id }
+  claim if succeeds { visible_receipt returned _ }
 
   refusing(() => {
     number = read_id(id)
@@ -69,6 +70,7 @@ PageReply is Json { writes_null = true }
 
 fn list_receipts(caller: SignedIn<Text>, request: Request, query: PageQuery) -> PageReply {
   claim before page_for(_, viewer, _, _) { viewer == caller.id }
+  claim if succeeds { page_for returned _ }
 
   after = refusing(() => read_digits(query.after, 0, 1_000_000))
   limit = refusing(() => read_digits(query.limit, 1, 500))
