@@ -1,6 +1,9 @@
 #!/usr/bin/env python3
-"""Runs the built program: its largest body, a holder's limit, a race, and a kill under load."""
+"""Runs the built program: its largest body, a holder's limit, a race, a kill under load, and its
+files' modes."""
 import json
+import os
+import pathlib
 import threading
 
 from harness import Client, Server, at_once
@@ -65,9 +68,20 @@ def kill_under_load(server):
     assert books["stock"] == books["outstanding"] == [0, 10 * len(ids), 0, 0, 0]
 
 
+def private_files(server):
+    assert Client("op-ann").load("T1", "bob", 1000)[0] == 201
+    data = pathlib.Path(server.settings["DATA"])
+    modes = {path.name: path.stat().st_mode & 0o777 for path in [data, *data.rglob("*")]}
+    assert len(modes) > 1 and all(mode & 0o077 == 0 for mode in modes.values()), modes
+
+
+# The program inherits this, so it has to keep its files private by itself.
+os.umask(0)
+
 for check in [largest_body, holder_limit, race]:
     with Server(NAMES):
         check()
 
-with Server(NAMES) as running:
-    kill_under_load(running)
+for check in [kill_under_load, private_files]:
+    with Server(NAMES) as running:
+        check(running)
