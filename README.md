@@ -16,13 +16,15 @@ It listens on 127.0.0.1. Weigh in a load for Bob, and have him withdraw some of 
 
 The data is kept in memory, and each change is synced to disk before it's answered. A million tickets and receipts took about 340 MB, and 2 s to start. Give it 1 GB.
 
+Stop the service cleanly before you copy, move or restore DATA. If the folder is replaced while it runs, it goes on writing to the old one. If its journal is cut short after a kill, it starts with what's left, and at most logs a line. Once it has data, set DATA_THERE=1, so that a mistyped DATA can't start an empty office.
+
 ## What's proved
 ### For every route
 No route can save a change that breaks one of these, and that includes routes added later.
 - **Operators.** Only a caller whose name begins with `op-` files a ticket, and the ticket names that caller. No ticket is changed or deleted.
 - **Loads.** A load's ticket has the net, shrink and credited weights of R1, at its grain's base moisture. Its holder gets a new receipt for the credited weight, of that grain and grade.
 - **New receipts.** Each comes from one new load's ticket, or from a parent of the same grain and grade that loses just that weight. It starts at version 1, with no pledge. Ids run 1, 2, 3 and on, with no gaps.
-- **Changes to receipts.** Only its lender lowers a pledge or takes their name off it, and only its holder spends or pledges a receipt. A pledge never exceeds its receipt. Each change raises the version by 1, and no receipt grows, changes its holder or is deleted.
+- **Changes to receipts.** Only its lender lowers a pledge, and they can't pass it to anyone else. Only its holder spends or pledges a receipt. A pledge never exceeds its receipt. Each change raises the version by 1, and no receipt grows, changes its holder or is deleted.
 - **The books.** Every grain is covered, its stock is what came in less what went out, and what's outstanding moves exactly with the receipts of that grain and grade. Stock moves only as a new ticket says, or by shipping as much as comes off the receipts.
 
 These are about each change, so they don't go back over rows that an earlier release saved. A single receipt's or grain's figures are kept right by its type. The other rules are also checked as each change is made, and a change that broke one would get 500 and save nothing.
@@ -32,9 +34,11 @@ These are about each change, so they don't go back over rows that an earlier rel
 - **Adjustments (P2).** One is allowed exactly when the source holds enough and the grain stays covered, and it moves just the weight asked.
 - **What a withdrawal draws (P3).** It's the weight asked, from stock that's there, of the receipt's grade first and then each better one, and it leaves the grain covered.
 - **Who may act (P4).** A receipt allows a withdrawal exactly when its holder asks, with the current version, for no more than the free weight.
-- **A valid call is accepted.** A load, an adjustment and each of the four actions succeed exactly when the spec's rules and limits allow them. An action saves the weight that it was given, for the lender or new holder that it was given.
+- **A valid call is accepted.** A load, an adjustment and each of the four actions succeed exactly when the spec's rules and limits allow them.
+- **What's saved is what was asked.** A load or an adjustment is filed under its own ticket, with the values that it was given. An action saves the weight that it was given, for the lender or new holder that it was given. A transfer or a withdrawal leaves the pledge as it was.
 - **The limits.** The program starts its server with the spec's: 1,000,000 tickets, 1,000,000 receipts and 10,000 open receipts of one holder.
-- **Privacy.** A lookup gives a receipt exactly to operators, its holder and its lender. For anyone else, a lookup or an action gets the same `not_found` as for an id that doesn't exist. A page has just the receipts that its caller may see, in order, with none skipped, and has a `next` exactly when they may see more. The two routes that show receipts ask on behalf of the real caller.
+- **Privacy.** A lookup gives a receipt exactly to operators, its holder and its lender. For anyone else, a lookup or an action gets the same `not_found` as for an id that doesn't exist. A page has just the receipts that its caller may see, in order, with none skipped, and has a `next` exactly when they may see more. The two routes that show receipts never succeed without asking, and ask on behalf of the real caller.
+- **Signing in.** Every route is declared as needing a token.
 - **The check on operators' routes** admits exactly the names that begin with `op-`.
 
 ### Where the proofs stop
@@ -47,9 +51,10 @@ These are about each change, so they don't go back over rows that an earlier rel
 - Reading requests, with each field's type and range, writing replies, and the order of refusals.
 - Random sequences of calls from two operators and four other callers, against a plain model that was written from the spec (P5). It compares the replies, the books, tickets and pages.
 - That an outsider is sent the same bytes by every route, in two runs that differ only in someone else's pledge, transfer or load.
+- That no reply depends on the host's name, or on the origin, cookies and content type that a browser adds.
 - That the rules on every change do refuse a bad one.
 - Calls at the same time (P6), and a kill, a power loss or a failing disk during each kind of change (P7).
-- test/built_program.py runs the real program under load and kills it. slow/full_size.py fills it to a million tickets and receipts, which takes a few minutes.
+- test/built_program.py runs the real program under load, kills it and checks its files' modes. slow/full_size.py fills it to a million tickets and receipts, which takes a few minutes.
 
 ## The code
 The arithmetic is in src/shrink.stet and src/cover.stet, and the two kinds of row that have rules are in src/ledger.stet and src/receipt.stet. src/office.stet puts them together for each call, src/access.stet says who may see what, and src/state.stet and src/stock_rule.stet have the rules on every change. src/wire.stet, src/fields.stet and the `_routes` files are the HTTP side.
