@@ -5,6 +5,7 @@
 - **Which address does the service listen on?** The spec gives a port, and allows no variable for a host. Tokens travel in plain HTTP, so it listens on 127.0.0.1 alone, and callers on other machines need a proxy in front.
 - **Who frees a pledge whose lender has been dropped from TOKENS?** By R9 and R16 nobody can, so that grain stays in place until the name is put back. Whoever is later given a dropped name also gets its receipts and pledges.
 - **May callers learn about receipts that they can't see from the other rules?** R8 hides a receipt, but ids show how many there are, `GET /stock` shows each load's and withdrawal's weight to someone who watches it, and a transfer's `limit_reached` shows that `to` has 10,000 open receipts. The spec asks for all three, so they stay.
+- **Will a page on another site call the service?** The server library takes no token from such a page's POST if it has a cookie and a content type of plain text or a form. So that gets 401, even though the spec would accept it. Sending `content-type: application/json`, or no cookie, works. The setting that lifts this needs the module server/origins, which isn't part of this copy of Stet.
 - **Should a guesser or a huge path get 401 too?** The spec puts 401 first, but the server library's 429 and 414 (below) come before it. They hold off abuse and refuse no valid call, so they stay.
 
 ## Rules that must always hold
@@ -23,7 +24,7 @@
 - A null in a field that can't be null is `bad_field`. Any string that isn't a caller's name, even an empty one, is `unknown_party`.
 - A holder at 10,000 open receipts may still transfer a whole one to themselves, since that closes one as it opens another.
 - An `idempotency-key` header is ignored. A GET route also answers HEAD.
-- A call is judged by its token, whatever its `origin` or cookies. No CORS headers are sent, so a page on another site still needs a proxy that adds them.
+- No CORS headers are sent, so a page on another site needs a proxy that adds them.
 - The service answers to any host name. If HOSTS is set, a name that it doesn't list gets 421.
 - PORT is 8080 and DATA is `data` if they aren't set. The service won't start without TOKENS, or if a token is listed twice. It doesn't enforce a token's form, but logs a warning if one is under 16 bytes.
 - Only the user that runs the service can read or write what it creates in DATA.

@@ -51,7 +51,7 @@ These are about each change, so they don't go back over rows that an earlier rel
 - Reading requests, with each field's type and range, writing replies, and the order of refusals.
 - Random sequences of calls from two operators and four other callers, against a plain model that was written from the spec (P5). It compares the replies, the books, tickets and pages.
 - That an outsider is sent the same bytes by every route, in two runs that differ only in someone else's pledge, transfer or load.
-- That no reply depends on the host's name, or on the origin, cookies and content type that a browser adds.
+- That no reply depends on the host's name or on the headers that a browser adds, apart from one case in NOTES.md.
 - That the rules on every change do refuse a bad one.
 - Calls at the same time (P6), and a kill, a power loss or a failing disk during each kind of change (P7).
 - test/built_program.py runs the real program under load, kills it and checks its files' modes. slow/full_size.py fills it to a million tickets and receipts, which takes a few minutes.

@@ -6,7 +6,6 @@ import system
 import server/auth
 import server/config
 import server/http
-import server/origins
 import server/saved_state
 import ./action_routes
 import ./office { Limits, Office }
@@ -48,14 +47,9 @@ pub fn serve(limits: Limits) {
   tokens = config.tokens_from_env("TOKENS")
   office = Office { callers: Set.of(tokens.names()), limits }
 
-  // The library's checks on Host and Origin stop another site's page from using a cookie, or what's
-  // open to anyone. Here every call needs a bearer token, so they'd only get ahead of the spec's
-  // answers. Turn them back on if a route ever takes a cookie, or no token.
-  http_config = http.Config {
-    max_body: wire.max_body,
-    any_host: http.any_host(),
-    cross_site_writes: origins.allow_cross_site_writes(),
-  }
+  // The library's check on Host protects what a browser can read without a token. Here every call
+  // needs one, so the check would only get ahead of the spec's refusals.
+  http_config = http.Config { max_body: wire.max_body, any_host: http.any_host() }
 
   // Check the settings first, since opening the data may upgrade it, and that can't be undone.
   http_config.validate(host)

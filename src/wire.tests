@@ -52,7 +52,6 @@ test "a call by a name with a port gets the spec's refusals" {
 fn adjust_from_page(name: Str) -> Reply {
   client(name)
     .with_header("origin", "https://office.example.com")
-    .with_header("cookie", "theme=dark")
     .post(
       "/adjustments",
       `{"ticket":"A1","grain":"corn","from_grade":null,"to_grade":1,"kg":5}`,
