@@ -1,6 +1,6 @@
 #!/usr/bin/env python3
-"""Runs the built program: its largest body, a holder's limit, a race, a kill under load, and its
-files' modes."""
+"""Runs the built program: its largest body, a holder's limit, a caller's limit, a race, a kill under
+load, and its files' modes."""
 import json
 import os
 import pathlib
@@ -9,6 +9,7 @@ import threading
 from harness import Client, Server, at_once
 
 NAMES = ["op-ann", "bob", "cy"]
+LIMIT_REACHED = (409, {"error": "limit_reached"})
 
 
 def largest_body():
@@ -28,6 +29,31 @@ def holder_limit():
     bob = Client("bob")
     assert [receipt["id"] for receipt in bob.receipts()] == list(range(1, 10_001))
     assert bob.get("/stock/corn")["outstanding"] == [0, 2_000_000_000, 0, 0, 0]
+
+
+def transfer_limit(server):
+    ann = Client("op-ann")
+    assert all(ann.load(f"T{at}", "bob", 1)[0] == 201 for at in range(48))
+
+    def pass_to_self(worker):
+        """Returns how many transfers were made, and the receipt that they end with."""
+        bob, receipt = Client("bob"), worker + 1
+        for made in range(2_500):
+            status, reply = bob.post(f"/receipts/{receipt}/transfer", version=1, to="bob", kg=1)
+            if status != 200:
+                assert (status, reply) == LIMIT_REACHED
+                return made, receipt
+            receipt = reply["new_receipt"]
+        return 2_500, receipt
+
+    made, receipts = zip(*at_once(48, pass_to_self))
+    assert sum(made) == 100_000, f"Bob made {sum(made)} transfers"
+    server.kill()
+    server.start()
+    assert Client("bob").post(f"/receipts/{receipts[0]}/transfer", version=1, to="cy", kg=1) == LIMIT_REACHED
+    status, record = Client("op-ann").load("T48", "cy", 20_000)
+    assert (status, record["receipt"]) == (201, 100_049)
+    assert Client("cy").post("/receipts/100049/transfer", version=1, to="bob", kg=1)[0] == 200
 
 
 def race():
@@ -82,6 +108,6 @@ for check in [largest_body, holder_limit, race]:
     with Server(NAMES):
         check()
 
-for check in [kill_under_load, private_files]:
+for check in [transfer_limit, kill_under_load, private_files]:
     with Server(NAMES) as running:
         check(running)
