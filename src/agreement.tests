@@ -2,28 +2,39 @@
 import json
 import random { Rng }
 import server/scenarios { Reply, kill, start }
-import ./model { Action, Books, Load, Model, Move, Paper, Verb, callers }
-import ./scene { client, expect_error, expect_json, listed, with_callers }
+import ./model { Action, Books, Caps, Load, Model, Move, Paper, Verb, callers }
+import ./office { Limits }
+import ./scene { client, expect_error, expect_json, listed, with_callers, with_limited_server }
 
 with scenarios
 
+const spec_caps = Caps { transfers: 100_000 }
+
 test "the server agrees with the model" (seed: u64) {
   set_time_limit(120s)
-  with_callers(callers, () => _ = compare(seed, 25))
+  with_callers(callers, () => _ = compare(seed, 25, spec_caps))
 }
 
 test "they agree over a long run, which meets every outcome" {
   set_time_limit(120s)
   with_callers(callers, () => {
-    expect compare(2027, 500).keys().sorted().join(" ")
+    expect compare(2027, 500, spec_caps).keys().sorted().join(" ")
       == "bad_field closed duplicate_ticket forbidden "
         + "insufficient not_found ok other_lender pledged stale_version uncovered unknown_party zero_weight"
   })
 }
 
+test "they agree when callers run into their limits" {
+  set_time_limit(120s)
+  caps = Caps { transfers: each(1, 3) }
+  with_limited_server(Limits { transfers_per_caller: caps.transfers }, callers, () => {
+    expect compare(each(1, 2), 300, caps).has("limit_reached")
+  })
+}
+
 // Returns the outcomes that were met.
-fn compare(seed: u64, calls: Int) -> Set<Text> {
-  var rng = random.new(seed), plain = Model(), outcomes = Set<Text>()
+fn compare(seed: u64, calls: Int, caps: Caps) -> Set<Text> {
+  var rng = random.new(seed), plain = Model(caps), outcomes = Set<Text>()
   for step in 0..calls {
     ticket = "T{if rng.below(8) == 0 { rng.below(step + 1) } else { step }}"
     grain = if rng.below(3) > 0 { "corn" } else { pick(edit rng, ["wheat", "soybeans"]) }

@@ -46,16 +46,21 @@ pub data Books is Json {
   shipped_kg: Int,
 }
 
+// The limits on each caller. A run is too short to reach the spec's, so some tests lower them.
+pub data Caps { transfers: Int }
+
 pub type Model {
+  caps: Caps,
   pub readonly papers: List<Paper> = [],
   pub readonly tickets: Map<Text, Text> = Map(),  // each one's record, as JSON
   pub readonly reply: Text = "",                  // the JSON for the last call that succeeded
   entries: List<Entry> = [],
+  senders: List<Text> = [],  // who made each transfer
 }
 
 pub const callers: List<Text> = ["op-ann", "op-al", "opal", "bob", "cy", "dee"]
 
-pub fn Model.new() -> Model { Model {} }
+pub fn Model.new(caps: Caps) -> Model { Model { caps } }
 
 pub fn Model.books(self, grain: Str) -> Books {
   entries = @entries.filter(entry => entry.grain == grain)
@@ -157,6 +162,10 @@ fn Model.refusal(self, action: Action) -> Text? {
   if verb is :pledge and paper.lender is some(lender) and lender != party { return "other_lender" }
   if kg > if verb is :release { paper.pledged_kg } else { paper.kg } { return "insufficient" }
   if verb is not :release and kg > paper.kg - paper.pledged_kg { return "pledged" }
+  if verb is :transfer and @senders.count(name => name == caller) >= @caps.transfers {
+    return "limit_reached"
+  }
+
   none
 }
 
@@ -173,6 +182,7 @@ pub fn Model.act(edit self, action: Action) -> Text {
     :release => paper.pledged_kg -= kg
     :transfer => {
       paper.kg -= kg
+      @senders.push(action.caller)
       @papers.push(Paper {
         id: @papers.size + 1,
         grain,

@@ -15,7 +15,8 @@ pub data Limits {
   tickets: Size = 1_000_000,
   receipts: Size = 1_000_000,
   open_receipts_per_holder: Size = 10_000,
-} where open_receipts_per_holder <= 10_000
+  transfers_per_caller: Size = 100_000,
+} where open_receipts_per_holder <= 10_000 and transfers_per_caller <= 100_000
 
 // `callers` is the names in TOKENS.
 pub data Office { callers: Set<Text>, limits: Limits }

@@ -18,13 +18,13 @@ pub fn with_callers(names: [Text], scene: fn()) {
   scenarios.run(main.main, settings: [tokens_setting(names)], scene)
 }
 
-pub fn with_limited_server(limits: Limits, scene: fn()) {
+pub fn with_limited_server(limits: Limits, names: [Text] = usual_callers, scene: fn()) {
   scenarios.run(
     () => {
       main.serve(limits)
       0
     },
-    settings: [tokens_setting(usual_callers)],
+    settings: [tokens_setting(names)],
     scene,
   )
 }

@@ -1,5 +1,5 @@
 // The stored data, and the rules that every change to it has to follow.
-part stock_rule
+part stock_rule, transfer_rule
 
 import server/saved_state { Tx }
 import server/store
@@ -162,6 +162,10 @@ pub State is saved_state.Stored {
 
     if not tx.skips_proof {
       proved require if before.has_no_gaps() { after.has_no_gaps() }
+      proved require if before.has_every_parent() { after.has_every_parent() }
+      proved require if before.has_no_gaps() and before.has_every_parent() {
+        keeps_to_shares(before, after)
+      }
     }
   }
 }
@@ -173,7 +177,14 @@ spec fn State.has_no_gaps(self) -> Bool {
   }
 }
 
+spec fn State.has_every_parent(self) -> Bool {
+  every id: Int {
+    if @receipts.row(id)?.parent is some(parent) { @receipts.row(parent) is not none }
+  }
+}
+
 pub proof fn new_state_has_no_gaps() { claim State {}.has_no_gaps() }
+pub proof fn new_state_has_every_parent() { claim State {}.has_every_parent() }
 
 const grades: [Grade; 5] = [1, 2, 3, 4, 5]
 

@@ -1,0 +1,28 @@
+// The rule that no caller's transfers take more than their share of the office's receipts. It goes
+// by the receipts alone, so it shares nothing with the code that refuses a transfer.
+part of state
+
+// Who made this receipt, if it came from a transfer. Only a holder transfers, and a receipt never
+// changes its holder.
+spec fn State.sender_of(self, id: Int) -> Text? {
+  parent = @receipts.row(id)?.parent else return none
+  @receipts.row(parent)?.holder
+}
+
+// How many of the receipts up to `last` came from this caller's transfers.
+spec fn State.sent_through(self, caller: Str, last: Int) -> Int {
+  decreases last
+  claim result >= 0
+
+  if last <= 0 { return 0 }
+  @sent_through(caller, last - 1) + if @sender_of(last) == caller { 1 } else { 0 }
+}
+
+spec fn State.sent_by(self, caller: Str) -> Int { @sent_through(caller, @receipts.size()) }
+
+// Data from before there was a limit may have a caller who's past it. They can take no more.
+spec fn keeps_to_shares(before: State, after: State) -> Bool {
+  every caller: Text {
+    after.sent_by(caller) <= max(before.sent_by(caller), 100_000)
+  }
+}
