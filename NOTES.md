@@ -17,6 +17,7 @@
 6. What I was told is done stays done, even after a crash, and a call that's refused changes nothing.
 7. Only an operator can bring grain onto the books, or regrade or sell it, and a ticket in that operator's name records it.
 8. Every receipt can be traced back to a weighed load, and no id is skipped or used twice.
+9. No caller's transfers ever take more than 100,000 of the office's receipts, unless they already had before there was a limit.
 
 ## Other rules that a user would notice
 - An id in a path has one spelling, so `/receipts/01` is 404. `after` and `limit` may have leading zeros, but an empty or repeated one is `bad_field`.

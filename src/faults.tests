@@ -64,6 +64,15 @@ test "two loads at once can't both take a holder's last place" {
   })
 }
 
+test "two transfers at once can't both be a caller's last" {
+  with_limited_server(Limits { transfers_per_caller: 1 }, () => {
+    for at in 0..2 { _ = load_corn("T{at}", "bob", 1, 10) }
+    replies =
+      simulate(only: [], () => tasks.map_index(2, at => transfer("bob", at + 1, 1, 5, "cy")))
+    expect outcomes(replies) == ["limit_reached", "ok"]
+  })
+}
+
 // All that the calls below can change.
 fn everything() -> List<Text> {
   ["/stock/corn", "/receipts", "/tickets/T2"].map(path => client("op-ann").get(path).body)
@@ -109,5 +118,19 @@ test "whatever fails, an answered change is kept, and any other is kept whole or
     // The caller sends it again, and it's then been done exactly once.
     expect (make(change).status() == 409) == (found == done)
     expect everything() == done
+  })
+}
+
+test "whatever fails, a transfer is counted just if it's kept" {
+  set_time_limit(120s)
+  with_limited_server(Limits { transfers_per_caller: 2 }, () => {
+    for at in 0..3 { _ = load_corn("T{at}", "bob", 1, 10) }
+    expect transfer("bob", 1, 1, 5, "cy").status() == 200
+    _ = simulate(() => transfer("bob", 2, 1, 5, "cy"))
+    power_loss()
+    start([])
+    was_kept = listed("cy").0.size == 2
+    expect outcomes([transfer("bob", 3, 1, 5, "cy")])
+      == [if was_kept { "limit_reached" } else { "ok" }]
   })
 }

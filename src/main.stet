@@ -36,6 +36,7 @@ pub fn main() {
     limits.tickets == 1_000_000
       and limits.receipts == 1_000_000
       and limits.open_receipts_per_holder == 10_000
+      and limits.transfers_per_caller == 100_000
   }
 
   serve(Limits {})

@@ -151,6 +151,7 @@ pub fn Office.transfer(
     succeeds
       == (may_use(was, caller, terms.version, terms.kg)
         and @callers.has(to)
+        and ((old state).transfers.row(caller) else 0) < @limits.transfers_per_caller
         and @has_room(old state, held - closed))
   }
 
@@ -165,6 +166,9 @@ pub fn Office.transfer(
 
   var receipt = visible_receipt(state, caller, id)
   part = receipt.transfer(id, caller, terms, to, @callers)
+  made = state.transfers_by(caller)
+  if made >= @limits.transfers_per_caller { fail Refusal.limit_reached }
+  state.transfers.put(caller, made + 1)
   state.receipts.put(id, receipt)
   (receipt, @issue(edit state, part))
 }

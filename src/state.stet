@@ -12,6 +12,7 @@ pub type State {
   pub ledgers: store.Table<Text, Ledger> = store.Table(),  // by the grain's name
   pub tickets: store.Table<Text, Ticket> = store.Table(),
   pub receipts: store.Table<Int, Receipt, store.InMemory, ReceiptIndexes> = store.Table(),
+  pub transfers: store.Table<Text, Int> = store.Table(),  // how many each caller has made
 }
 
 pub State is store.Tables
@@ -46,6 +47,9 @@ pub fn State.count_open_receipts(self, holder: Str) -> Int {
   @receipts.count_by(it => it.open_holder, holder)
 }
 
+// A caller has no row until their first transfer.
+pub fn State.transfers_by(self, caller: Str) -> Int { @transfers.get(caller) else 0 }
+
 // A grain has no row until some of it first comes in.
 pub fn State.ledger(self, grain: Grain) -> Ledger { @ledgers.get(grain.name) else Ledger() }
 
@@ -64,7 +68,7 @@ pub State is saved_state.Stored {
   // These run after every change, and `stet prove` shows that no route can break one. The claims on
   // Ledger and Receipt have the rules about a single row.
   fn rules(before: State, after: State, edit tx: Tx) {
-    State { ledgers: _, tickets, receipts } = after
+    State { ledgers: _, tickets, receipts, transfers: _ } = after
 
     owed_adds_up = Grain.all.all(grain => {
       (was, now) = (before.ledger(grain).outstanding, after.ledger(grain).outstanding)
@@ -163,8 +167,10 @@ pub State is saved_state.Stored {
     if not tx.skips_proof {
       proved require if before.has_no_gaps() { after.has_no_gaps() }
       proved require if before.has_every_parent() { after.has_every_parent() }
-      proved require if before.has_no_gaps() and before.has_every_parent() {
-        keeps_to_shares(before, after)
+      proved require if before.has_no_gaps()
+          and before.has_every_parent()
+          and before.has_right_counts() {
+        after.has_right_counts() and keeps_to_shares(before, after)
       }
     }
   }
@@ -185,6 +191,7 @@ spec fn State.has_every_parent(self) -> Bool {
 
 pub proof fn new_state_has_no_gaps() { claim State {}.has_no_gaps() }
 pub proof fn new_state_has_every_parent() { claim State {}.has_every_parent() }
+pub proof fn new_state_has_right_counts() { claim State {}.has_right_counts() }
 
 const grades: [Grade; 5] = [1, 2, 3, 4, 5]
 

@@ -20,6 +20,11 @@ spec fn State.sent_through(self, caller: Str, last: Int) -> Int {
 
 spec fn State.sent_by(self, caller: Str) -> Int { @sent_through(caller, @receipts.size()) }
 
+// The counts that the limit is judged by are what the receipts say.
+spec fn State.has_right_counts(self) -> Bool {
+  every caller: Text { (@transfers.row(caller) else 0) == @sent_by(caller) }
+}
+
 // Data from before there was a limit may have a caller who's past it. They can take no more.
 spec fn keeps_to_shares(before: State, after: State) -> Bool {
   every caller: Text {
