@@ -28,6 +28,7 @@
 - No CORS headers are sent, so a page on another site needs a proxy that adds them.
 - The service answers to any host name. If HOSTS is set, a name that it doesn't list gets 421.
 - PORT is 8080 and DATA is `data` if they aren't set. The service won't start without TOKENS, or if a token is listed twice. It doesn't enforce a token's form, but logs a warning if one is under 16 bytes.
+- The first start on data from before the limit on transfers counts them, and needs a little room on the disk. Earlier releases refuse data that has the counts.
 - Only the user that runs the service can read or write what it creates in DATA.
 - The server library's own protections apply. A path of over 4,096 bytes gets 414, a `stet-owner` header that names another caller gets 412, and a public address that keeps sending wrong tokens of under 16 bytes gets 429 in place of 401. The library also reads its own optional variables, such as HOSTS and STET_MEMORY.
 - A failure that the spec has no word for keeps its HTTP status, and is `server_error` or `bad_request` unless the library names it. A full disk is 507. After a 500, 503 or 504 the change may have been saved, and it's safe to send it again.

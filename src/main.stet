@@ -6,6 +6,7 @@ import system
 import server/auth
 import server/config
 import server/http
+import server/rules
 import server/saved_state
 import ./action_routes
 import ./office { Limits, Office }
@@ -55,6 +56,11 @@ pub fn serve(limits: Limits) {
   // Check the settings first, since opening the data may upgrade it, and that can't be undone.
   http_config.validate(host)
   with saved_state.Store = database.open(store_options), settings.Given = settings.give(office) {
+    database.change(rules.no_caller(), (state, tx) => {
+      tx.allow_when_full()  // so that older data still opens when memory is short
+      state.count_older_transfers()
+    })
+
     cores.each(config.core_count(port), _ => {
       http.serve(
         host,

@@ -50,6 +50,28 @@ pub fn State.count_open_receipts(self, holder: Str) -> Int {
 // A caller has no row until their first transfer.
 pub fn State.transfers_by(self, caller: Str) -> Int { @transfers.get(caller) else 0 }
 
+// Data from before the limit on transfers has no counts, so this works them out from its receipts.
+// It has to run before any call does, since a single count is taken to mean that all are there.
+pub fn State.count_older_transfers(edit self) {
+  claim identical(@receipts, old @receipts)
+  claim if (old self).has_no_gaps()
+      and ((old @transfers).size() == 0 or (old self).has_right_counts()) {
+    @has_right_counts()
+  }
+
+  if @transfers.size() > 0 { return }
+  for done in 0..@receipts.size() {
+    invariant identical(@receipts, old @receipts)
+    invariant every caller: Text {
+      (@transfers.row(caller) else 0) == (old self).sent_through(caller, done)
+    }
+
+    receipt = @receipts.get(done + 1) else panic("the ids have no gaps")
+    parent = @receipts.get(receipt.parent else continue) else panic("no receipt is deleted")
+    @transfers.put(parent.holder, @transfers_by(parent.holder) + 1)
+  }
+}
+
 // A grain has no row until some of it first comes in.
 pub fn State.ledger(self, grain: Grain) -> Ledger { @ledgers.get(grain.name) else Ledger() }
 

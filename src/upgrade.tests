@@ -1,0 +1,137 @@
+// Starts the server on data that was saved before transfers had a limit, and so has no counts.
+import server/rules
+import server/saved_state { Tx }
+import server/scenarios { kill, power_loss, run_command, set_disk_fault, start }
+import server/store
+import ./ledger { Ledger }
+import ./main
+import ./office { Limits }
+import ./receipt { Receipt, Terms }
+import ./scene { client, expect_error, load_corn, tokens_setting, transfer, withdraw }
+import ./ticket { Ticket }
+
+with scenarios
+
+// The tables that were stored then. Indexes aren't saved.
+type OldState {
+  ledgers: store.Table<Text, Ledger> = store.Table(),
+  tickets: store.Table<Text, Ticket> = store.Table(),
+  receipts: store.Table<Int, Receipt> = store.Table(),
+}
+
+OldState is store.Tables
+
+OldState is saved_state.Stored {
+  fn rules(_before: OldState, _after: OldState, edit _tx: Tx) {}
+}
+
+// Receipts 1, 2 and 3 are Bob's, Cy's and Dee's. Bob has made four transfers, Cy two and Dee none.
+fn add_old_rows(edit state: OldState) {
+  parties: Set<Text> = Set.of(["bob", "cy", "dee"])
+  var ledger = Ledger()
+  for at, holder in ["bob", "cy", "dee"] {
+    state.receipts.insert(at + 1, Receipt(:corn, 1, holder, 100))
+    ledger.receive(1, 100)
+  }
+
+  state.ledgers.put("corn", ledger)
+  for (id, kg, to) in [
+    (1, 10, "bob"),  // makes receipt 4
+    (4, 10, "cy"),   // closes it, and makes receipt 5
+    (5, 10, "dee"),
+    (2, 10, "bob"),
+    (1, 10, "dee"),
+    (1, 10, "dee"),
+  ] {
+    var receipt = state.receipts.get(id) else panic("each comes after its parent")
+    terms = Terms { version: receipt.version, kg }
+    part = receipt.transfer(id, copy receipt.holder, terms, to, parties)
+    state.receipts.put(id, receipt)
+    state.receipts.insert(state.receipts.size() + 1, part)
+  }
+}
+
+fn save_old_data() -> u8 {
+  database = saved_state.Database<OldState>.new()
+  with saved_state.Store = database.open() {
+    database.change(rules.no_caller(), (state, _) => add_old_rows(edit state))
+  }
+
+  0
+}
+
+// The scene starts the server itself, which then allows each caller three transfers.
+fn with_old_data(scene: fn()) {
+  scenarios.run(
+    () => {
+      main.serve(Limits { transfers_per_caller: 3 }) catch _ { return 1 }  // as `main` exits
+      0
+    },
+    autostart: false,
+    settings: [tokens_setting(["op-ann", "bob", "cy", "dee"])],
+    other_programs: _ => save_old_data() catch _ { 1 },
+    () => {
+      expect run_command("", program: "old").exit_code == 0
+      scene()
+    },
+  )
+}
+
+// Transfers from this receipt until that's refused, and returns how many transfers were made.
+fn transfers_left(holder: Str, id: Int) -> Int {
+  version = client(holder).get("/receipts/{id}").int_at("version")
+  var made = 0
+  loop {
+    reply = transfer(holder, id, version + made, 1, holder)
+    if reply.status() != 200 {
+      expect_error(reply, 409, "limit_reached")
+      return made
+    }
+
+    made += 1
+  }
+}
+
+fn everyones_transfers_left() -> [Int; 3] {
+  [transfers_left("bob", 1), transfers_left("cy", 2), transfers_left("dee", 3)]
+}
+
+test "older transfers count, once, and a caller who's past the limit can do all else" {
+  with_old_data(() => {
+    for _ in 0..each(1, 2) { start([]) }
+    expect everyones_transfers_left() == [0, 1, 3]
+    start([])
+    expect everyones_transfers_left() == [0, 0, 0]
+    expect withdraw("bob", 1, 4, 70).status() == 200
+    expect load_corn("T1", "bob", 1, 10).int_at("receipt") == 14
+  })
+}
+
+test "they count for a name that isn't in TOKENS at the first start" {
+  with_old_data(() => {
+    start([tokens_setting(["op-ann", "dee"])])
+    expect transfer("dee", 3, 1, 1, "dee").status() == 200
+    start([tokens_setting(["op-ann", "bob", "cy", "dee"])])
+    expect everyones_transfers_left() == [0, 1, 2]
+  })
+}
+
+test "whatever fails during the first start, they're counted once" {
+  set_time_limit(120s)
+  with_old_data(() => {
+    simulate(() => start([]))
+    power_loss()
+    start([])
+    expect everyones_transfers_left() == [0, 1, 3]
+  })
+}
+
+test "once they're counted, it starts on a full disk" {
+  with_old_data(() => {
+    start([])
+    kill()
+    set_disk_fault(:full)
+    start([])
+    expect client("bob").get("/receipts/1").int_at("kg") == 70
+  })
+}
