@@ -127,3 +127,11 @@ test "a caller's count outlasts a restart, a kill, a power loss and being droppe
     expect_error(transfer("bob", 1, 5, 1, "cy"), 409, "limit_reached")
   })
 }
+
+test "a holder who has been sent all the receipts that they may have can still bring a load" {
+  with_limited_server(Limits { open_receipts_per_holder: 2 }, () => {
+    _ = load_corn("T1", "bob", 1, 10)
+    for version in [1, 2] { expect transfer("bob", 1, version, 1, "cy").status() == 200 }
+    expect load_corn("T2", "cy", 1, 20_000).status() == 201
+  })
+}
