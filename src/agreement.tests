@@ -8,7 +8,7 @@ import ./scene { client, expect_error, expect_json, listed, with_callers, with_l
 
 with scenarios
 
-const spec_caps = Caps { transfers: 100_000 }
+const spec_caps = Caps { transfers: 100_000, open_receipts: 10_000 }
 
 test "the server agrees with the model" (seed: u64) {
   set_time_limit(120s)
@@ -26,9 +26,10 @@ test "they agree over a long run, which meets every outcome" {
 
 test "they agree when callers run into their limits" {
   set_time_limit(120s)
-  caps = Caps { transfers: each(1, 3) }
-  with_limited_server(Limits { transfers_per_caller: caps.transfers }, callers, () => {
-    expect compare(each(1, 2), 300, caps).has("limit_reached")
+  (transfers, open_receipts) = each((1, 10_000), (3, 10_000), (100_000, 2), (3, 5))
+  limits = Limits { transfers_per_caller: transfers, open_receipts_per_holder: open_receipts }
+  with_limited_server(limits, callers, () => {
+    expect compare(each(1, 2), 300, Caps { transfers, open_receipts }).has("limit_reached")
   })
 }
 

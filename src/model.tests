@@ -47,7 +47,7 @@ pub data Books is Json {
 }
 
 // The limits on each caller. A run is too short to reach the spec's, so some tests lower them.
-pub data Caps { transfers: Int }
+pub data Caps { transfers: Int, open_receipts: Int }
 
 pub type Model {
   caps: Caps,
@@ -169,8 +169,21 @@ fn Model.refusal(self, action: Action) -> Text? {
   none
 }
 
+fn Model.open_receipts(self, holder: Str) -> Int {
+  @papers.count(paper => paper.holder == holder and paper.status == "open")
+}
+
 pub fn Model.act(edit self, action: Action) -> Text {
   if @refusal(action) is some(word) { return word }
+  var tried = copy self
+  tried.carry_out(action)
+  (had, has) = (@open_receipts(action.party), tried.open_receipts(action.party))
+  if has > had and has > @caps.open_receipts { return "limit_reached" }
+  self = tried
+  "ok"
+}
+
+fn Model.carry_out(edit self, action: Action) {
   var paper = copy @papers[action.id - 1]
   (grain, kg) = (copy paper.grain, action.kg)
   var extra: Text? = none
@@ -213,5 +226,4 @@ pub fn Model.act(edit self, action: Action) -> Text {
   paper.version += 1
   @reply = if extra is some(more) { joined(json.encode(paper), more) } else { json.encode(paper) }
   @papers[action.id - 1] = paper
-  "ok"
 }

@@ -30,11 +30,13 @@ pub fn Office.take_load(
   id: TicketId,
   load: Load,
 ) -> Ticket {
+  // A valid load only needs room in the office, so no receipt's holder or weight can get in its
+  // way.
   claim succeeds
     == (@may_file(old state, operator, id)
       and @callers.has(load.holder)
       and credited_kg(load.gross_kg - load.tare_kg, load.moisture, load.grain.base_moisture) > 0
-      and @has_room(old state, (old state).count_open_receipts(load.holder)))
+      and @has_room(old state))
 
   // It files the load that it was given, under its own ticket. The rules on every change then
   // settle its weights, its receipt and the stock.
@@ -147,12 +149,13 @@ pub fn Office.transfer(
   claim if (old state).receipts.row(id) is some(was)
       and (old state).count_open_receipts(to) returns held {
     // Moving a whole receipt to its own holder closes one as it opens another.
-    closed = if to == caller and terms.kg == was.kg { 1 } else { 0 }
+    would_hold = if to == caller and terms.kg == was.kg { held } else { held + 1 }
     succeeds
       == (may_use(was, caller, terms.version, terms.kg)
         and @callers.has(to)
         and ((old state).transfers.row(caller) else 0) < @limits.transfers_per_caller
-        and @has_room(old state, held - closed))
+        and not (would_hold > held and would_hold > @limits.open_receipts_per_holder)
+        and @has_room(old state))
   }
 
   claim if succeeds {
@@ -230,7 +233,5 @@ spec fn Office.may_file(self, state: State, operator: Str, id: Str) -> Bool {
     and state.tickets.size() < @limits.tickets
 }
 
-// Whether one more receipt is within the limits, for a holder who has `held` other open ones.
-spec fn Office.has_room(self, state: State, held: Int) -> Bool {
-  state.receipts.size() < @limits.receipts and held < @limits.open_receipts_per_holder
-}
+// Whether the office has room for one more receipt.
+spec fn Office.has_room(self, state: State) -> Bool { state.receipts.size() < @limits.receipts }
