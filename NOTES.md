@@ -18,12 +18,12 @@
 7. Only an operator can bring grain onto the books, or regrade or sell it, and a ticket in that operator's name records it.
 8. Every receipt can be traced back to a weighed load, and no id is skipped or used twice.
 9. No caller's transfers ever take more than 100,000 of the office's receipts, unless they already had before there was a limit.
+10. While the office has room for a ticket and a receipt, my valid load is accepted, however many receipts I have.
 
 ## Other rules that a user would notice
 - An id in a path has one spelling, so `/receipts/01` is 404. `after` and `limit` may have leading zeros, but an empty or repeated one is `bad_field`.
 - If a body repeats a name, the last value counts. A body that begins with a byte-order mark is `bad_json`. The content type isn't checked.
 - A null in a field that can't be null is `bad_field`. Any string that isn't a caller's name, even an empty one, is `unknown_party`.
-- A holder at 10,000 open receipts may still transfer a whole one to themselves, since that closes one as it opens another.
 - An `idempotency-key` header is ignored. A GET route also answers HEAD.
 - No CORS headers are sent, so a page on another site needs a proxy that adds them.
 - The service answers to any host name. If HOSTS is set, a name that it doesn't list gets 421.

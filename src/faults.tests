@@ -57,9 +57,12 @@ test "two sales at once can't both take the spare grain" {
   })
 }
 
-test "two loads at once can't both take a holder's last place" {
+test "two transfers at once can't both take a holder's last place" {
   with_limited_server(Limits { open_receipts_per_holder: 1 }, () => {
-    replies = simulate(only: [], () => tasks.map_index(2, at => load_corn("T{at}", "bob", 1, 10)))
+    senders = ["bob", "cy"]
+    for sender in senders { _ = load_corn("T-{sender}", sender, 1, 10) }
+    replies =
+      simulate(only: [], () => tasks.map_index(2, at => transfer(senders[at], at + 1, 1, 5, "dee")))
     expect outcomes(replies) == ["limit_reached", "ok"]
   })
 }

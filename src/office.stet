@@ -30,8 +30,7 @@ pub fn Office.take_load(
   id: TicketId,
   load: Load,
 ) -> Ticket {
-  // A valid load only needs room in the office, so no receipt's holder or weight can get in its
-  // way.
+  // A valid load only needs room in the office, however many receipts its holder has.
   claim succeeds
     == (@may_file(old state, operator, id)
       and @callers.has(load.holder)
@@ -169,6 +168,13 @@ pub fn Office.transfer(
 
   var receipt = visible_receipt(state, caller, id)
   part = receipt.transfer(id, caller, terms, to, @callers)
+
+  // The limit on open receipts is only judged here, so that it never turns a load away.
+  adds_to_open = to != caller or receipt.is_open()
+  if adds_to_open and state.count_open_receipts(to) >= @limits.open_receipts_per_holder {
+    fail Refusal.limit_reached
+  }
+
   made = state.transfers_by(caller)
   if made >= @limits.transfers_per_caller { fail Refusal.limit_reached }
   state.transfers.put(caller, made + 1)
@@ -207,14 +213,9 @@ pub fn Office.withdraw(
 }
 
 // Saves a new receipt, and returns its id. None is ever deleted, so the count is the last id (R3).
-// A transfer saves the old receipt first, so that closing it makes room for the new one.
 fn Office.issue(self, edit state: State, take receipt: Receipt) -> Int {
   id = state.receipts.size() + 1
-  held = state.count_open_receipts(receipt.holder)
-  if id > @limits.receipts or held >= @limits.open_receipts_per_holder {
-    fail Refusal.limit_reached
-  }
-
+  if id > @limits.receipts { fail Refusal.limit_reached }
   state.receipts.insert(id, receipt)
   id
 }

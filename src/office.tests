@@ -48,7 +48,6 @@ test "a holder's open receipts are counted as the call would leave them" {
       expect load_corn("T{at}", holder, 1, 10).status() == 201
     }
 
-    expect_error(load_corn("T9", "bob", 1, 10), 409, "limit_reached")
     expect_error(transfer("cy", 3, 1, 10, "bob"), 409, "limit_reached")
     expect_error(transfer("bob", 1, 1, 9, "bob"), 409, "limit_reached")
 
@@ -58,7 +57,29 @@ test "a holder's open receipts are counted as the call would leave them" {
     // What Bob lends against isn't his, and a withdrawal makes room.
     expect pledge("cy", 3, 1, 10, "bob").status() == 200
     expect withdraw("bob", 2, 1, 10).status() == 200
-    expect load_corn("T9", "bob", 1, 10).int_at("receipt") == 5
+    expect transfer("bob", 4, 1, 9, "bob").int_at("new_receipt") == 5
+  })
+}
+
+test "loads take a holder past that limit, and only a transfer that adds to their number is refused" {
+  with_limited_server(Limits { open_receipts_per_holder: 2 }, () => {
+    for at, holder in ["bob", "bob", "bob", "cy"] {
+      expect load_corn("T{at}", holder, 1, 10).status() == 201
+    }
+
+    for kg in [1, 10] {
+      expect_error(transfer("cy", 4, 1, kg, "bob"), 409, "limit_reached")
+    }
+
+    expect_error(transfer("bob", 1, 1, 9, "bob"), 409, "limit_reached")
+    expect transfer("bob", 1, 1, 10, "bob").int_at("new_receipt") == 5
+    expect transfer("bob", 2, 1, 1, "dee").int_at("new_receipt") == 6
+
+    // Bob has to come down from three to one before he can be sent another.
+    expect transfer("bob", 2, 2, 9, "dee").int_at("new_receipt") == 7
+    expect_error(transfer("cy", 4, 1, 1, "bob"), 409, "limit_reached")
+    expect withdraw("bob", 3, 1, 10).status() == 200
+    expect transfer("cy", 4, 1, 1, "bob").int_at("new_receipt") == 8
   })
 }
 

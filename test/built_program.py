@@ -22,13 +22,32 @@ def largest_body():
 def holder_limit():
     def send_loads(worker):
         ann = Client("op-ann")
-        return [ann.load(f"T{worker}-{at}", "bob", 200_000)[1] for at in range(201)]
+        assert all(ann.load(f"T{worker}-{at}", "bob", 200_000)[0] == 201 for at in range(201))
 
-    replies = [reply for batch in at_once(50, send_loads) for reply in batch]
-    assert [reply for reply in replies if "error" in reply] == [{"error": "limit_reached"}] * 50
-    bob = Client("bob")
-    assert [receipt["id"] for receipt in bob.receipts()] == list(range(1, 10_001))
-    assert bob.get("/stock/corn")["outstanding"] == [0, 2_000_000_000, 0, 0, 0]
+    def send_to_cy(worker):
+        bob, version, refusals = Client("bob"), 1, []
+        for _ in range(201):
+            status, reply = bob.post(f"/receipts/{worker + 1}/transfer", version=version, to="cy", kg=1)
+            if status == 200:
+                version += 1
+            else:
+                refusals.append((status, reply))
+        return refusals
+
+    at_once(50, send_loads)
+    bob, cy = Client("bob"), Client("cy")
+    assert [receipt["id"] for receipt in bob.receipts()] == list(range(1, 10_051))
+    assert bob.get("/stock/corn")["outstanding"] == [0, 2_010_000_000, 0, 0, 0]
+
+    assert sum(at_once(50, send_to_cy), []) == [LIMIT_REACHED] * 50
+    status, record = Client("op-ann").load("T-cy", "cy", 20_000)
+    assert (status, record["receipt"]) == (201, 20_051)
+
+    # Cy now has 10,001.
+    assert bob.post("/receipts/51/transfer", version=1, to="cy", kg=1) == LIMIT_REACHED
+    assert cy.post("/receipts/20051/transfer", version=1, to="cy", kg=1) == LIMIT_REACHED
+    assert cy.post("/receipts/20051/transfer", version=1, to="op-ann", kg=1)[0] == 200
+    assert cy.post("/receipts/20051/transfer", version=2, to="cy", kg=19_999)[0] == 200
 
 
 def transfer_limit(server):
