@@ -5,6 +5,7 @@ Run it as `PROGRAM=tmp/main PORT=8123 slow/full_size.py`.
 """
 import multiprocessing
 import os
+import statistics
 import sys
 import time
 
@@ -80,6 +81,66 @@ def full_of_adjustments(server):
     assert books["stock"] == [10**14, 0, 0, 0, 0] and books["received_kg"] == 10**14
 
 
-for check in [full_of_loads, full_of_adjustments]:
+def pass_to_self(holder, receipt, count):
+    """Transfers a whole receipt to its own holder `count` times, and returns the last one."""
+    for _ in range(count):
+        status, reply = holder.post(f"/receipts/{receipt}/transfer", version=1, to=holder.name, kg=1)
+        assert status == 200, (status, reply)
+        receipt = reply["new_receipt"]
+    return receipt
+
+
+def use_up_transfers(name, count):
+    """Has this caller make `count` transfers, from 20 loads. Returns one of their open receipts."""
+    def work(thread):
+        receipt = Client("op-ann").load(f"{name}-{thread}", name, 1)[1]["receipt"]
+        return pass_to_self(Client(name), receipt, count // 20)
+
+    return at_once(20, work)[0]
+
+
+def full_of_transfers(server):
+    """Nine callers use all of their transfers, and it takes a tenth to fill the office."""
+    with multiprocessing.get_context("fork").Pool(4) as pool:
+        receipts = timed("900,000 transfers", lambda: pool.starmap(use_up_transfers, [(name, 100_000) for name in HOLDERS[:9]]))
+    server.kill()
+    timed("a start after a kill", server.start)
+    for name, receipt in zip(HOLDERS, receipts):
+        assert Client(name).post(f"/receipts/{receipt}/transfer", version=1, to="bank", kg=1) == LIMIT_REACHED
+
+    use_up_transfers(HOLDERS[9], 99_780)
+    ann = Client("op-ann")
+    assert [ann.load(f"T{at}", "bank", 1)[0] for at in range(21)] == [201] * 20 + [409]
+
+
+def busy_and_new(server):
+    """A caller with 500,000 open receipts and 99,000 transfers is served as fast as one with none."""
+    busy, new = HOLDERS[:2]
+    use_up_transfers(busy, 99_000)
+
+    def send_loads(thread):
+        ann = Client("op-ann")
+        assert all(ann.load(f"T{thread}-{at}", busy, 1)[0] == 201 for at in range(10_000))
+
+    at_once(50, send_loads)
+    ann, times = Client("op-ann"), {}
+    holders = [Client(busy), Client(new)]
+    for at in range(500):
+        for holder in holders:
+            began = time.monotonic()
+            receipt = ann.load(f"last-{holder.name}-{at}", holder.name, 1)[1]["receipt"]
+            loaded = time.monotonic()
+            pass_to_self(holder, receipt, 1)
+            passed = time.monotonic()
+            times.setdefault(("load", holder.name), []).append(loaded - began)
+            times.setdefault(("transfer", holder.name), []).append(passed - loaded)
+
+    for call in ["load", "transfer"]:
+        slow, fast = (statistics.median(times[call, name]) * 1e6 for name in [busy, new])
+        print(f"a {call}: {slow:.0f} µs for the busy caller, and {fast:.0f} µs for the new one", flush=True)
+        assert slow < 1.25 * fast
+
+
+for check in [full_of_loads, full_of_adjustments, full_of_transfers, busy_and_new]:
     with Server(["op-ann", "bank"] + HOLDERS) as running:
         check(running)
