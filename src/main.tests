@@ -48,7 +48,53 @@ test "the spec's example" {
       \{"grain": "corn", "stock": [4934, 0, 4000, 0, 0], "outstanding": [0, 3934, 0, 0, 0],
       "received_kg": 23934, "shipped_kg": 15000}
       """)
+    pass_receipts_on()
   })
+}
+
+// This goes on from the example, which leaves Cy with 934 kg on receipt 2.
+fn pass_receipts_on() {
+  expect_unpledged(transfer("cy", 2, 1, 1, "cy"), """
+    "id": 2, "holder": "cy", "kg": 933, "status": "open", "version": 2, "parent": 1,
+    "new_receipt": 3
+    """)
+  expect_unpledged(transfer("cy", 3, 1, 1, "cy"), """
+    "id": 3, "holder": "cy", "kg": 0, "status": "closed", "version": 2, "parent": 2,
+    "new_receipt": 4
+    """)
+  expect_error(transfer("bob", 1, 5, 1, "cy"), 409, "pledged")
+
+  start([])
+  expect_unpledged(transfer("cy", 4, 1, 1, "bob"), """
+    "id": 4, "holder": "cy", "kg": 0, "status": "closed", "version": 2, "parent": 3,
+    "new_receipt": 5
+    """)
+  load = client("op-ann").post(
+    "/loads",
+    """
+      \{"ticket": "T2", "holder": "bob", "grain": "wheat", "grade": 1, "gross_kg": 25000,
+      "tare_kg": 9000, "moisture": 150}
+      """,
+  )
+  expect_json(load, 201, """
+    \{"ticket": "T2", "holder": "bob", "grain": "wheat", "grade": 1, "gross_kg": 25000,
+    "tare_kg": 9000, "moisture": 150, "kind": "load", "operator": "op-ann", "net_kg": 16000,
+    "shrink_kg": 278, "kg": 15722, "receipt": 6}
+    """)
+  expect_unpledged(
+    client("bob").get("/receipts/5"),
+    `"id": 5, "holder": "bob", "kg": 1, "status": "open", "version": 1, "parent": 4`,
+  )
+  expect_json(client("bob").get("/stock/corn"), 200, """
+    \{"grain": "corn", "stock": [4934, 0, 4000, 0, 0], "outstanding": [0, 3934, 0, 0, 0],
+    "received_kg": 23934, "shipped_kg": 15000}
+    """)
+}
+
+fn expect_unpledged(reply: scenarios.Reply, fields: Str) {
+  expect_json(reply, 200, """
+    \{"grain": "corn", "grade": 2, "pledged_kg": 0, "lender": null, {fields}}
+    """)
 }
 
 // Expects the example's receipt, with these fields beside the ones that stay the same.
