@@ -7,16 +7,33 @@ Build it with `stet build`, and start it with a port, a data folder and its call
 
     PORT=8080 DATA=data TOKENS=op-ann:[REDACTED],bob:[REDACTED] tmp/main
 
-It listens on 127.0.0.1. Weigh in a load for Bob, and have him withdraw some of it:
+It listens on 127.0.0.1 alone, so callers on other machines need a proxy. It answers to any host name. Weigh in a load for Bob, and have him withdraw some of it:
 
     curl 127.0.0.1:8080/loads -H 'authorization: Bearer [REDACTED]' \
       --json '{"ticket":"T1","holder":"bob","grain":"corn","grade":2,"gross_kg":30000,"tare_kg":10000,"moisture":200}'
     curl 127.0.0.1:8080/receipts/1/withdraw -H 'authorization: Bearer [REDACTED]' \
       --json '{"version":1,"kg":5000}'
 
+**Never give a name to someone else.** Whoever has a name in TOKENS gets its receipts, and can release what's pledged to it. If you drop a lender's name, the pledges to it stay until you put it back.
+
 The data is kept in memory, and each change is synced to disk before it's answered. A million tickets and receipts took about 340 MB, and 2 s to start. Give it 1 GB.
 
 Stop the service cleanly before you copy, move or restore DATA. If the folder is replaced while it runs, it goes on writing to the old one. If its journal is cut short after a kill, it starts with what's left, and at most logs a line. Once it has data, set DATA_THERE=1, so that a mistyped DATA can't start an empty office.
+
+The first start on data from before the limit on transfers counts them from the receipts, and needs a little room on the disk. Earlier releases refuse data that has the counts.
+
+## Limits
+A call that a limit refuses gets 409 `limit_reached`.
+- **The office** holds 1,000,000 tickets and 1,000,000 receipts, closed ones included. While it has room for one of each, a valid load is accepted.
+- **One caller may make 100,000 transfers in all.** Each successful one counts, even to themselves, and the count never falls. At the limit they can still pledge, release, withdraw, and receive loads and transfers.
+- **A transfer can't raise a holder's open receipts above 10,000.** Receipts from loads count in that number, and loads may take it higher. A holder with 10,000 or more can't be sent one or split one, but can transfer to others, or transfer a whole one to themselves.
+
+Ten callers together could still fill the office, and nothing empties one that's full. A holder who has been sent 10,000 receipts must close some before being sent more.
+
+## What callers should know
+- **A hidden receipt leaves traces.** Ids show how many receipts there are, `GET /stock` shows each load's and withdrawal's weight to someone who watches it, and a transfer's `limit_reached` can show that `to` has 10,000 or more open receipts.
+- **From a page on another site, send `content-type: application/json`, or no cookie.** Such a page's POST that has a cookie, and is sent as plain text or a form, gets 401 even with a valid token.
+- **Two refusals come before 401.** A path of over 4,096 bytes gets 414, and a public address that keeps sending wrong tokens of under 16 bytes gets 429.
 
 ## What's proved
 ### For every route
@@ -26,35 +43,38 @@ No route can save a change that breaks one of these, and that includes routes ad
 - **New receipts.** Each comes from one new load's ticket, or from a parent of the same grain and grade that loses just that weight. It starts at version 1, with no pledge. Ids run 1, 2, 3 and on, with no gaps.
 - **Changes to receipts.** Only its lender lowers a pledge, and they can't pass it to anyone else. Only its holder spends or pledges a receipt. A pledge never exceeds its receipt. Each change raises the version by 1, and no receipt grows, changes its holder or is deleted.
 - **The books.** Every grain is covered, its stock is what came in less what went out, and what's outstanding moves exactly with the receipts of that grain and grade. Stock moves only as a new ticket says, or by shipping as much as comes off the receipts.
+- **A caller's share.** Each caller's count of transfers stays equal to the number of receipts that came from their transfers. No change takes that past 100,000, or raises it if it's past already. This is for data whose counts start out right, as a new office's do.
 
-These are about each change, so they don't go back over rows that an earlier release saved. A single receipt's or grain's figures are kept right by its type. The other rules are also checked as each change is made, and a change that broke one would get 500 and save nothing.
+These are about each change, so they don't go back over rows that an earlier release saved. A single receipt's or grain's figures are kept right by its type. The other rules, apart from a caller's share, are also checked as each change is made, and a change that broke one would get 500 and save nothing.
 
 ### Of the functions that decide a call
 - **A wet load's weight (P1).** Shrink gives the greatest weight that the formula allows.
 - **Adjustments (P2).** One is allowed exactly when the source holds enough and the grain stays covered, and it moves just the weight asked.
 - **What a withdrawal draws (P3).** It's the weight asked, from stock that's there, of the receipt's grade first and then each better one, and it leaves the grain covered.
 - **Who may act (P4).** A receipt allows a withdrawal exactly when its holder asks, with the current version, for no more than the free weight.
-- **A valid call is accepted.** A load, an adjustment and each of the four actions succeed exactly when the spec's rules and limits allow them.
+- **A valid call is accepted.** A load, an adjustment and each of the four actions succeed exactly when the spec's rules and limits allow them. So a valid load is accepted while the office has room for a ticket and a receipt, however many receipts its holder has.
 - **What's saved is what was asked.** A load or an adjustment is filed under its own ticket, with the values that it was given. An action saves the weight that it was given, for the lender or new holder that it was given. A transfer or a withdrawal leaves the pledge as it was.
-- **The limits.** The program starts its server with the spec's: 1,000,000 tickets, 1,000,000 receipts and 10,000 open receipts of one holder.
+- **The limits.** The program starts its server with the spec's: 1,000,000 tickets, 1,000,000 receipts, 100,000 transfers by one caller and 10,000 open receipts of one holder.
+- **Older transfers.** For data that has no counts, the ones that are worked out are what its receipts say.
 - **Privacy.** A lookup gives a receipt exactly to operators, its holder and its lender. For anyone else, a lookup or an action gets the same `not_found` as for an id that doesn't exist. A page has just the receipts that its caller may see, in order, with none skipped, and has a `next` exactly when they may see more. The two routes that show receipts never succeed without asking, and ask on behalf of the real caller.
 - **Signing in.** Every route is declared as needing a token.
 - **The check on operators' routes** admits exactly the names that begin with `op-`.
 
 ### Where the proofs stop
-- That each route passes the request's values to those functions and sends their answers, and that the server passes its limits on, is only tested. So is that `GET /tickets` makes the check for an operator, and which refusal a call gets, apart from `not_found` for a hidden receipt and P2's two.
+- That each route passes the request's values to those functions and sends their answers, and that the server passes its limits on, is only tested. So is that it counts older transfers before it takes a call, that `GET /tickets` makes the check for an operator, and which refusal a call gets, apart from `not_found` for a hidden receipt and P2's two.
 - Most claims are about calls that return, so they don't rule out a panic, which would get 500 and save nothing. P1 to P4 do rule one out.
-- Privacy doesn't cover timing, or what the spec itself tells every caller (NOTES.md).
+- Privacy doesn't cover timing, or the traces that a hidden receipt leaves (above).
 - The proofs take the store and the sign-in library on trust.
 
 ## What's only tested
 - Reading requests, with each field's type and range, writing replies, and the order of refusals.
-- Random sequences of calls from two operators and four other callers, against a plain model that was written from the spec (P5). It compares the replies, the books, tickets and pages.
+- Random sequences of calls from two operators and four other callers, against a plain model that was written from the spec (P5). It compares the replies, the books, tickets and pages, and some runs have small limits on transfers and open receipts.
 - That an outsider is sent the same bytes by every route, in two runs that differ only in someone else's pledge, transfer or load.
-- That no reply depends on the host's name or on the headers that a browser adds, apart from one case in NOTES.md.
+- That no reply depends on the host's name or on the headers that a browser adds, apart from the POST from another site (above).
 - That the rules on every change do refuse a bad one.
 - Calls at the same time (P6), and a kill, a power loss or a failing disk during each kind of change (P7).
-- test/built_program.py runs the real program under load, kills it and checks its files' modes. slow/full_size.py fills it to a million tickets and receipts, which takes a few minutes.
+- That a caller's count outlasts a restart, a kill and being dropped from TOKENS, and that older data opens, even if its first start fails.
+- test/built_program.py runs the real program under load, takes a caller and a holder to their limits, kills it and checks its files' modes. slow/full_size.py fills it to a million tickets and receipts, and checks that loads and transfers are as fast for a caller with large counts, which takes several minutes.
 
 ## The code
-The arithmetic is in src/shrink.stet and src/cover.stet, and the two kinds of row that have rules are in src/ledger.stet and src/receipt.stet. src/office.stet puts them together for each call, src/access.stet says who may see what, and src/state.stet and src/stock_rule.stet have the rules on every change. src/wire.stet, src/fields.stet and the `_routes` files are the HTTP side.
+The arithmetic is in src/shrink.stet and src/cover.stet, and the two kinds of row that have rules are in src/ledger.stet and src/receipt.stet. src/office.stet puts them together for each call, src/access.stet says who may see what, and src/state.stet and the `_rule` files have the rules on every change. src/wire.stet, src/fields.stet and the `_routes` files are the HTTP side.

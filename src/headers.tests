@@ -80,7 +80,7 @@ test "no reply depends on another site's page, if it sends JSON or no cookie" {
   expect_same_replies(each(other_sites()) + [("cookie", cookie), ("content-type", content_type)])
 }
 
-// The spec would accept a valid token here too. NOTES.md puts that to the owner.
+// Even a valid token is refused here, which the spec allows (Failures).
 test "another site's POST with a cookie gets 401 unless it's JSON, whatever its token" {
   var caller = client(each("eve", "bob", "op-ann")).with_header("cookie", "theme=dark")
   for (header, value) in each(other_sites()) { caller = caller.with_header(header, value) }

@@ -37,7 +37,7 @@ pub fn render_error(_request: Request, failure: error.Error) -> Response {
 // Returns the spec's name for a refusal that the server library made, if it has one.
 fn in_spec_terms(failure: error.Error) -> Refusal? {
   match try http.refusal_of(failure) {
-    // The library takes no token from a write that another site's page may have forged (NOTES.md).
+    // The library takes no token from a write that another site's page may have forged (SPEC.md).
     :not_signed_in | :cross_site => :unauthorized
     :no_route | :bad_path | :bad_param => :not_found
     :wrong_method => :method_not_allowed
