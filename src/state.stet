@@ -61,7 +61,6 @@ pub fn State.count_older_transfers(edit self) {
 
   if @transfers.size() > 0 { return }
   for done in 0..@receipts.size() {
-    invariant identical(@receipts, old @receipts)
     invariant every caller: Text {
       (@transfers.row(caller) else 0) == (old self).sent_through(caller, done)
     }
