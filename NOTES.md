@@ -1,7 +1,7 @@
 # Notes
 
 ## Open questions about the spec
-None.
+- Should anything stop one caller from filling the disk? Pledging and releasing the same grain writes entries without end, and a full disk refuses every change with 507, loads included. The spec accepts that, so there's no limit, and rule 10 takes room on the disk for granted.
 
 ## Rules that must always hold
 1. The grain that my receipt promises is in the warehouse, at my grade or better.
@@ -14,6 +14,9 @@ None.
 8. Every receipt can be traced back to a weighed load, and no id is skipped or used twice.
 9. No caller's transfers ever take more than 100,000 of the office's receipts, unless they already had before there was a limit.
 10. While the office has room for a ticket and a receipt, my valid load is accepted, however many receipts I have.
+11. The register adds up: going through a receipt's entries gives exactly its present weight, pledge, lender and version, unless it was closed before the register began.
+12. An entry is never changed or removed, and every change to a receipt that I was told is done has its one entry, even after a kill.
+13. Only the operators and the people that an entry names can see it.
 
 ## Other rules that a user would notice
 - An id in a path has one spelling, so `/receipts/01` is 404. `after` and `limit` may have leading zeros, but an empty or repeated one is `bad_field`.
