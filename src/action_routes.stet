@@ -37,7 +37,7 @@ fn pledge(caller: SignedIn<Text>, request: Request, id: Later<Text>, body: http.
     if lender == caller.id { fail Refusal.bad_field }
     number = read_id(id.read())
     database.write(request, caller, (state, tx) => refusing(() => {
-      receipt = Given<Office>.get().pledge(edit state, tx.user_id, number, terms, lender)
+      receipt = Given<Office>.get().pledge(edit state, tx.user_id, tx.now, number, terms, lender)
       http.json_of(200, ReceiptReply(number, receipt))
     }))
   })
@@ -48,7 +48,7 @@ fn release(caller: SignedIn<Text>, request: Request, id: Later<Text>, body: http
     terms = read_terms(Fields(body.bytes, ["version", "kg"]))
     number = read_id(id.read())
     database.write(request, caller, (state, tx) => refusing(() => {
-      receipt = Given<Office>.get().release(edit state, tx.user_id, number, terms)
+      receipt = Given<Office>.get().release(edit state, tx.user_id, tx.now, number, terms)
       http.json_of(200, ReceiptReply(number, receipt))
     }))
   })
@@ -68,7 +68,7 @@ fn transfer(
     number = read_id(id.read())
     database.write(request, caller, (state, tx) => refusing(() => {
       (receipt, new_receipt) =
-        Given<Office>.get().transfer(edit state, tx.user_id, number, terms, to)
+        Given<Office>.get().transfer(edit state, tx.user_id, tx.now, number, terms, to)
       http.json_of(200, TransferReply {
         receipt: format.Flat(ReceiptReply(number, receipt)),
         new_receipt,
@@ -89,7 +89,7 @@ fn withdraw(
     terms = read_terms(Fields(body.bytes, ["version", "kg"]))
     number = read_id(id.read())
     database.write(request, caller, (state, tx) => refusing(() => {
-      (receipt, drawn) = Given<Office>.get().withdraw(edit state, tx.user_id, number, terms)
+      (receipt, drawn) = Given<Office>.get().withdraw(edit state, tx.user_id, tx.now, number, terms)
       http.json_of(200, WithdrawalReply {
         receipt: format.Flat(ReceiptReply(number, receipt)),
         drawn,

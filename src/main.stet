@@ -8,6 +8,7 @@ import server/config
 import server/http
 import server/rules
 import server/saved_state
+import server/saved_state_disk
 import ./action_routes
 import ./office { Limits, Office }
 import ./receipt_routes
@@ -55,7 +56,8 @@ pub fn serve(limits: Limits) {
 
   // Check the settings first, since opening the data may upgrade it, and that can't be undone.
   http_config.validate(host)
-  with saved_state.Store = database.open(store_options), settings.Given = settings.give(office) {
+  with saved_state.Store = saved_state_disk.open(database, store_options),
+      settings.Given = settings.give(office) {
     database.change(rules.no_caller(), (state, tx) => {
       tx.allow_when_full()  // so that older data still opens when memory is short
       state.count_older_transfers()

@@ -3,9 +3,11 @@
 import format
 import ./access { check_operator, shown_to, visible_receipt }
 import ./cover { Adjustment, adjust, draw }
+import ./entry { Lent, Loaded, Sent, Shipped }
 import ./grain { GradeList, Grain }
 import ./receipt { Receipt, Terms, check_party, may_pledge, may_release, may_use }
 import ./refusal { Refusal }
+import ./register
 import ./shrink { credited_kg }
 import ./state { State }
 import ./ticket { AdjustmentRecord, Load, LoadRecord, Ticket, TicketId }
@@ -27,6 +29,7 @@ pub fn Office.take_load(
   self,
   edit state: State,
   operator: Str,
+  now: Moment,
   id: TicketId,
   load: Load,
 ) -> Ticket {
@@ -52,6 +55,7 @@ pub fn Office.take_load(
 
   state.edit_ledger(load.grain, ledger => ledger.receive(load.grade, kg))
   receipt = @issue(edit state, Receipt(load.grain, load.grade, load.holder, kg))
+  register.record(edit state, now, operator, receipt, kg, :load(Loaded { ticket: id }))
   record = LoadRecord {
     load: format.Flat(load),
     operator,
@@ -99,6 +103,7 @@ pub fn Office.pledge(
   self,
   edit state: State,
   caller: Str,
+  now: Moment,
   id: Int,
   terms: Terms,
   lender: Str,
@@ -119,10 +124,18 @@ pub fn Office.pledge(
   var receipt = visible_receipt(state, caller, id)
   receipt.pledge_to(caller, terms, lender, @callers)
   state.receipts.put(id, receipt)
+  register.record(edit state, now, caller, id, terms.kg, :pledge(Lent { lender }))
   receipt
 }
 
-pub fn Office.release(self, edit state: State, caller: Str, id: Int, terms: Terms) -> Receipt {
+pub fn Office.release(
+  self,
+  edit state: State,
+  caller: Str,
+  now: Moment,
+  id: Int,
+  terms: Terms,
+) -> Receipt {
   claim if shown_to(caller, old state, id) is none { fails Refusal.not_found }
   claim if (old state).receipts.row(id) is some(was) { succeeds == may_release(was, caller, terms) }
   claim if succeeds and (old state).receipts.row(id) is some(was) {
@@ -132,6 +145,7 @@ pub fn Office.release(self, edit state: State, caller: Str, id: Int, terms: Term
   var receipt = visible_receipt(state, caller, id)
   receipt.release(caller, terms)
   state.receipts.put(id, receipt)
+  register.record(edit state, now, caller, id, terms.kg, :release(Lent { lender: caller }))
   receipt
 }
 
@@ -140,6 +154,7 @@ pub fn Office.transfer(
   self,
   edit state: State,
   caller: Str,
+  now: Moment,
   id: Int,
   terms: Terms,
   to: Str,
@@ -179,7 +194,9 @@ pub fn Office.transfer(
   if made >= @limits.transfers_per_caller { fail Refusal.limit_reached }
   state.transfers.put(caller, made + 1)
   state.receipts.put(id, receipt)
-  (receipt, @issue(edit state, part))
+  new_receipt = @issue(edit state, part)
+  register.record(edit state, now, caller, id, terms.kg, :transfer(Sent { to, new_receipt }))
+  (receipt, new_receipt)
 }
 
 // Also returns what was drawn.
@@ -187,6 +204,7 @@ pub fn Office.withdraw(
   self,
   edit state: State,
   caller: Str,
+  now: Moment,
   id: Int,
   terms: Terms,
 ) -> (Receipt, GradeList) {
@@ -209,7 +227,9 @@ pub fn Office.withdraw(
   var receipt = visible_receipt(state, caller, id)
   receipt.withdraw(caller, terms)
   state.receipts.put(id, receipt)
-  (receipt, state.edit_ledger(receipt.grain, ledger => ledger.withdraw(receipt.grade, terms.kg)))
+  drawn = state.edit_ledger(receipt.grain, ledger => ledger.withdraw(receipt.grade, terms.kg))
+  register.record(edit state, now, caller, id, terms.kg, :withdraw(Shipped { drawn }))
+  (receipt, drawn)
 }
 
 // Saves a new receipt, and returns its id. None is ever deleted, so the count is the last id (R3).

@@ -3,6 +3,7 @@ part stock_rule, transfer_rule
 
 import server/saved_state { Tx }
 import server/store
+import ./entry { Entry }
 import ./grain { Amount, Grade, Grain }
 import ./ledger { Ledger }
 import ./receipt { Receipt }
@@ -13,6 +14,7 @@ pub type State {
   pub tickets: store.Table<Text, Ticket> = store.Table(),
   pub receipts: store.Table<Int, Receipt, store.InMemory, ReceiptIndexes> = store.Table(),
   pub transfers: store.Table<Text, Int> = store.Table(),  // how many each caller has made
+  pub entries: store.Table<Int, Entry, store.OnDisk> = store.Table(),  // They have no limit.
 }
 
 pub State is store.Tables
@@ -89,7 +91,7 @@ pub State is saved_state.Stored {
   // These run after every change, and `stet prove` shows that no route can break one. The claims on
   // Ledger and Receipt have the rules about a single row.
   fn rules(before: State, after: State, edit tx: Tx) {
-    State { ledgers: _, tickets, receipts, transfers: _ } = after
+    State { ledgers: _, tickets, receipts, transfers: _, entries: _ } = after
 
     owed_adds_up = Grain.all.all(grain => {
       (was, now) = (before.ledger(grain).outstanding, after.ledger(grain).outstanding)

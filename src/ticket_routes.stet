@@ -38,7 +38,8 @@ data TicketReply is Json { ticket: Text, record: format.Flat<Ticket> }
 fn add_load(operator: Operator, request: Request, body: http.Body) -> Response {
   (ticket, load) = refusing(() => read_load(body.bytes))
   database.write(request, operator.by, (state, tx) => {
-    record = refusing(() => Given<Office>.get().take_load(edit state, tx.user_id, ticket, load))
+    record =
+      refusing(() => Given<Office>.get().take_load(edit state, tx.user_id, tx.now, ticket, load))
     Created(TicketReply { ticket, record: format.Flat(record) }).respond()
   })
 }
