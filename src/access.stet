@@ -1,4 +1,5 @@
-// Who is an operator, and who may see which receipts (R8).
+// Who is an operator, and who may see which receipts (R8) and entries (R21).
+import ./entry { Entry, Filter, Kind }
 import ./receipt { Receipt }
 import ./refusal { Refusal }
 import ./state { State }
@@ -68,4 +69,41 @@ pub spec fn shown_to(caller: Str, state: State, id: Int) -> Receipt? {
   may_see =
     caller.starts_with("op-") or receipt.holder == caller or receipt.pledge?.lender == caller
   if may_see { receipt } else { none }
+}
+
+// Returns the first `count` entries with ids above `after` that pass the filter and that the caller
+// may see, with their ids.
+pub fn visible_entries(
+  state: State,
+  caller: Str,
+  filter: Filter,
+  after: Int,
+  count: Size,
+) -> List<(Int, Entry)> {
+  var ids = List<Int>()
+  for kind in Kind.all {
+    if filter.kind is some(wanted) and wanted != kind { continue }
+    walk = match (is_operator(caller), filter.receipt) {
+      (true, none) => state.entries.all_with_key(it => it.kind, kind.name)
+      (true, some(id)) => state.entries.all_with_key(it => it.receipt, (id, kind.name))
+      (false, none) => state.entries.all_with_key(it => it.party, (caller, kind.name))
+      (false, some(id)) =>
+        state.entries.all_with_key(it => it.party_receipt, (caller, id, kind.name))
+    }
+
+    ids.append(walk.after(after).limit(count).keys())
+  }
+
+  ids.sort()
+  ids.first_items(count).map(id => (id, indexed_entry(state, caller, id)))
+}
+
+// A proof knows nothing of an index on disk, so each entry that one gives is checked.
+fn indexed_entry(state: State, caller: Str, id: Int) -> Entry {
+  entry = state.entries.get(id) else panic("an index only has entries that exist")
+  if not (is_operator(caller) or entry.holder == caller or entry.other_party() == caller) {
+    panic("an entry is only indexed under the parties that it names")
+  }
+
+  entry
 }

@@ -23,3 +23,27 @@ pub data Sent { to: Text, new_receipt: Int }
 pub data Shipped { drawn: GradeList }
 
 pub Event is Json { tag = :member("kind") }
+
+pub type Kind = load | pledge | release | transfer | withdraw
+
+pub fn Entry.kind(self) -> Kind {
+  match @event {
+    :load(_) => :load
+    :pledge(_) => :pledge
+    :release(_) => :release
+    :transfer(_) => :transfer
+    :withdraw(_) => :withdraw
+  }
+}
+
+// Whoever it names as `lender` or `to`.
+pub fn Entry.other_party(self) -> Text? {
+  match @event {
+    :pledge(lent) | :release(lent) => lent.lender
+    :transfer(sent) => sent.to
+    :load(_) | :withdraw(_) => none
+  }
+}
+
+// Which entries a caller asks for. A field that's none keeps them all.
+pub data Filter { receipt: Int?, kind: Kind? }

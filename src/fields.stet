@@ -34,3 +34,13 @@ pub fn Fields.integer(self, name: Str) -> Int {
 
 // Refuses a value that didn't fit its type, as in `valid(Grade.of(number))`.
 pub fn valid<T>(take value: T?) -> T { value else fail Refusal.bad_field }
+
+// Reads a query parameter that's a number.
+pub fn read_digits(text: Str, least: Int, most: Int) -> Int {
+  number = valid(text.to_int())
+  if not (text.bytes.all(byte => byte.is_digit()) and least <= number <= most) {
+    fail Refusal.bad_field
+  }
+
+  number
+}

@@ -10,6 +10,7 @@ import server/rules
 import server/saved_state
 import server/saved_state_disk
 import ./action_routes
+import ./entry_routes
 import ./office { Limits, Office }
 import ./receipt_routes
 import ./state { database }
@@ -27,6 +28,7 @@ fn add_routes(edit router: http.Router<Text>) {
   claim before http.Router.adds(_, route, _) { route.entry is :credential }
 
   action_routes.add_routes(edit router)
+  entry_routes.add_routes(edit router)
   receipt_routes.add_routes(edit router)
   stock_routes.add_routes(edit router)
   ticket_routes.add_routes(edit router)

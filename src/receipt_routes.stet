@@ -3,7 +3,7 @@ import json { Json }
 import server/http { Request, SignedIn }
 import server/verbs { Verbs }
 import ./access { shown_to, visible_receipt, visible_receipts }
-import ./fields { valid }
+import ./fields { read_digits }
 import ./grain { Grade, Grain, Weight }
 import ./receipt { Receipt }
 import ./refusal { Refusal }
@@ -111,13 +111,4 @@ fn page_for(state: State, caller: Str, after: Int, limit: Int) -> PageReply {
     receipts: found.first_items(limit).map(((id, receipt)) => ReceiptReply(id, receipt)),
     next: if found.size > limit { found[limit - 1].0 } else { none },
   }
-}
-
-fn read_digits(text: Str, least: Int, most: Int) -> Int {
-  number = valid(text.to_int())
-  if not (text.bytes.all(byte => byte.is_digit()) and least <= number <= most) {
-    fail Refusal.bad_field
-  }
-
-  number
 }

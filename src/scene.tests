@@ -81,9 +81,36 @@ pub fn withdraw(caller: Str, id: Int, version: Int, kg: Int) -> Reply {
 
 // Returns the ids in a page of receipts, and its `next` as JSON.
 pub fn listed(caller: Str, query: Str = "") -> (List<Int>, Text) {
-  page = client(caller).get("/receipts{query}")
-  ids = List.filled_by(page.int_at("receipts.size"), at => page.int_at("receipts.{at}.id"))
+  page_ids(caller, "receipts", query)
+}
+
+// The same for a page of entries.
+pub fn entry_ids(caller: Str, query: Str = "") -> (List<Int>, Text) {
+  page_ids(caller, "entries", query)
+}
+
+fn page_ids(caller: Str, list: Str, query: Str) -> (List<Int>, Text) {
+  page = client(caller).get("/{list}{query}")
+  ids = List.filled_by(page.int_at("{list}.size"), at => page.int_at("{list}.{at}.id"))
   (ids, page.json_at("next"))
+}
+
+// Returns a page of entries as JSON, without each one's `at`, which depends on the clock.
+pub fn timeless_entries(caller: Str, query: Str = "") -> Text {
+  page = client(caller).get("/entries{query}")
+  expect page.status() == 200
+  var text = sorted_json(page.body)
+  for entry in json.parse(page.body).at("entries").items() {
+    text = text.replace("\"at\":{json.quote(entry.at("at").text())},", "")
+  }
+
+  text
+}
+
+// Expects exactly this page, apart from each entry's `at`.
+pub fn expect_entries(caller: Str, query: Str, next: Int?, entries: [Text]) {
+  expected = "\{\"entries\": [{entries.join(",")}], \"next\": {json.encode(next)}}"
+  expect timeless_entries(caller, query) == sorted_json(expected)
 }
 
 // Expects exactly this status and this JSON, whatever its spacing and the order of its keys.

@@ -14,7 +14,7 @@ pub type State {
   pub tickets: store.Table<Text, Ticket> = store.Table(),
   pub receipts: store.Table<Int, Receipt, store.InMemory, ReceiptIndexes> = store.Table(),
   pub transfers: store.Table<Text, Int> = store.Table(),  // how many each caller has made
-  pub entries: store.Table<Int, Entry, store.OnDisk> = store.Table(),  // They have no limit.
+  pub entries: store.Table<Int, Entry, store.OnDisk, EntryIndexes> = store.Table(),
 }
 
 pub State is store.Tables
@@ -31,6 +31,31 @@ ReceiptIndexes is store.Indexes<Int, Receipt> {
     @party.add(receipt.holder)
     if receipt.pledge is some(pledge) { @party.add(pledge.lender) }
     if receipt.is_open() { @open_holder.add(receipt.holder) }
+  }
+}
+
+// There's an index for each way of asking, so that a page never reads an entry only to skip it.
+// Every key ends with the kind's name, and a page of all kinds merges their lists.
+pub data EntryIndexes {
+  kind: store.Index<Text>,
+  receipt: store.Index<(Int, Text)>,
+  party: store.Index<(Text, Text)>,
+  party_receipt: store.Index<(Text, Int, Text)>,
+}
+
+EntryIndexes is store.Indexes<Int, Entry> {
+  fn add_keys(edit self, _id: Int, entry: Entry) {
+    var parties: List<Text> = [entry.holder], receipts: List<Int> = [entry.receipt]
+    if entry.other_party() is some(other) { parties.push_unique(other) }
+    if entry.event is :transfer(sent) { receipts.push(sent.new_receipt) }
+
+    kind = entry.kind().name
+    @kind.add(kind)
+    for receipt in receipts { @receipt.add((receipt, kind)) }
+    for party in parties {
+      @party.add((party, kind))
+      for receipt in receipts { @party_receipt.add((party, receipt, kind)) }
+    }
   }
 }
 

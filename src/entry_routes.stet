@@ -1,0 +1,75 @@
+// The route that shows the register.
+import format
+import json { Json }
+import time { Timestamp }
+import server/http { Request, SignedIn }
+import server/verbs { Verbs }
+import ./access { visible_entries }
+import ./entry { Entry, Event, Filter, Kind }
+import ./fields { read_digits, valid }
+import ./grain { Amount, Grade, Grain }
+import ./state { State, database }
+import ./wire { refusing }
+
+pub fn add_routes(edit router: http.Router<Text>) { router.read("GET /entries", list_entries) }
+
+data EntryReply {
+  id: Int,
+  at: Timestamp,
+  by: Text?,
+  receipt: Int,
+  version: Int,
+  holder: Text,
+  grain: Grain,
+  grade: Grade,
+  kg: Amount,
+  event: format.Flat<Event>,
+}
+
+EntryReply is Json { writes_null = true }
+
+fn EntryReply.new(id: Int, entry: Entry) -> EntryReply {
+  EntryReply {
+    id,
+    at: Timestamp.of(entry.at),
+    by: entry.by,
+    receipt: entry.receipt,
+    version: entry.version,
+    holder: entry.holder,
+    grain: entry.grain,
+    grade: entry.grade,
+    kg: entry.kg,
+    event: format.Flat(entry.event),
+  }
+}
+
+data PageQuery { after: Text = "0", limit: Text = "100", receipt: Text?, kind: Text? }
+PageQuery is http.Query { null_is_none = false }  // so that an empty filter is refused
+
+fn read_filter(query: PageQuery) -> Filter {
+  Filter {
+    receipt: query.receipt.map(digits => read_digits(digits, 1, 1_000_000)),
+    kind: query.kind.map(name => valid(Kind.from_name(name))),
+  }
+}
+
+data PageReply { entries: List<EntryReply>, next: Int? }
+PageReply is Json { writes_null = true }
+
+fn list_entries(caller: SignedIn<Text>, request: Request, query: PageQuery) -> PageReply {
+  after = refusing(() => read_digits(query.after, 0, 1_000_000_000_000_000))
+  limit = refusing(() => read_digits(query.limit, 1, 500))
+  filter = refusing(() => read_filter(query))
+  database.read(request, state => page_for(state, caller.id, filter, after, limit))
+}
+
+fn page_for(state: State, caller: Str, filter: Filter, after: Int, limit: Int) -> PageReply {
+  require 1 <= limit <= 500
+
+  // The extra one tells whether more follow.
+  found = visible_entries(state, caller, filter, after, limit + 1)
+  PageReply {
+    entries: found.first_items(limit).map(((id, entry)) => EntryReply(id, entry)),
+    next: if found.size > limit { found[limit - 1].0 } else { none },
+  }
+}
