@@ -1,6 +1,7 @@
 import server/scenarios { kill, start }
 import ./scene {
-  adjust_corn, client, expect_error, expect_json, pledge, release, transfer, with_server, withdraw,
+  adjust_corn, client, expect_entries, expect_error, expect_json, pledge, release, transfer,
+  with_server, withdraw,
 }
 
 with scenarios
@@ -49,6 +50,7 @@ test "the spec's example" {
       "received_kg": 23934, "shipped_kg": 15000}
       """)
     pass_receipts_on()
+    read_the_register()
   })
 }
 
@@ -89,6 +91,50 @@ fn pass_receipts_on() {
     \{"grain": "corn", "stock": [4934, 0, 4000, 0, 0], "outstanding": [0, 3934, 0, 0, 0],
     "received_kg": 23934, "shipped_kg": 15000}
     """)
+}
+
+// This goes on from there, with nine entries written and 3,000 kg still pledged to Cy.
+fn read_the_register() {
+  expect_entries("op-ann", "?kind=withdraw&limit=1", none, [
+    corn_entry(4, "withdraw", "bob", 1, """
+      "by": "bob", "version": 4, "kg": 15000, "drawn": [66, 14934, 0, 0, 0]
+      """),
+  ])
+
+  expect_unpledged(
+    release("cy", 1, 5, 3000),
+    `"id": 1, "holder": "bob", "kg": 3000, "status": "open", "version": 6, "parent": null`,
+  )
+
+  start([])
+  expect_entries("cy", "?receipt=1", none, [
+    corn_entry(2, "pledge", "bob", 1, `"by": "bob", "version": 2, "kg": 10000, "lender": "cy"`),
+    corn_entry(3, "release", "bob", 1, `"by": "cy", "version": 3, "kg": 7000, "lender": "cy"`),
+    corn_entry(5, "transfer", "bob", 1, """
+      "by": "bob", "version": 5, "kg": 934, "to": "cy", "new_receipt": 2
+      """),
+    corn_entry(10, "release", "bob", 1, `"by": "cy", "version": 6, "kg": 3000, "lender": "cy"`),
+  ])
+
+  from_cy = `"by": "cy", "version": 2, "kg": 1, `
+  to_self = corn_entry(7, "transfer", "cy", 3, from_cy + `"to": "cy", "new_receipt": 4`)
+  to_bob = corn_entry(8, "transfer", "cy", 4, from_cy + `"to": "bob", "new_receipt": 5`)
+  wheat = """
+    \{"id": 9, "kind": "load", "by": "op-ann", "receipt": 6, "version": 1, "holder": "bob",
+    "grain": "wheat", "grade": 1, "kg": 15722, "ticket": "T2"}
+    """
+  expect_entries("bob", "?after=5&limit=2", 9, [to_bob, wheat])
+  expect_entries("op-ann", "?receipt=4&kind=transfer", none, [to_self, to_bob])
+  expect_entries("cy", "?receipt=6", none, [])
+  expect_error(client("bob").get("/entries?kind=adjustment"), 400, "bad_field")
+}
+
+// An entry for a receipt of grade 2 corn, with these other fields.
+fn corn_entry(id: Int, kind: Str, holder: Str, receipt: Int, fields: Str) -> Text {
+  """
+    \{"id": {id}, "kind": "{kind}", "holder": "{holder}", "receipt": {receipt}, "grain": "corn",
+    "grade": 2, {fields}}
+    """
 }
 
 fn expect_unpledged(reply: scenarios.Reply, fields: Str) {
