@@ -4,7 +4,9 @@ import random { Rng }
 import server/scenarios { Reply, kill, start }
 import ./model { Action, Books, Caps, Load, Model, Move, Paper, Verb, callers }
 import ./office { Limits }
-import ./scene { client, expect_error, expect_json, listed, with_callers, with_limited_server }
+import ./scene {
+  client, expect_entries, expect_error, expect_json, listed, with_callers, with_limited_server,
+}
 
 with scenarios
 
@@ -36,6 +38,7 @@ test "they agree when callers run into their limits" {
 // Returns the outcomes that were met.
 fn compare(seed: u64, calls: Int, caps: Caps) -> Set<Text> {
   var rng = random.new(seed), plain = Model(caps), outcomes = Set<Text>()
+  var query_rng = random.new(~seed)
   for step in 0..calls {
     ticket = "T{if rng.below(8) == 0 { rng.below(step + 1) } else { step }}"
     grain = if rng.below(3) > 0 { "corn" } else { pick(edit rng, ["wheat", "soybeans"]) }
@@ -73,7 +76,10 @@ fn compare(seed: u64, calls: Int, caps: Caps) -> Set<Text> {
     expect_same(plain, viewer)
     expect_same_ticket(plain, viewer, "T{rng.below(step + 1)}")
     expect_same_page(plain, viewer, rng.below(plain.papers.size + 1), 1 + rng.below(3))
+    expect_same_entries(plain, viewer, edit query_rng)
   }
+
+  expect_entries("op-al", "?limit=500", none, plain.register.map(line => json.encode(line)))
 
   outcomes
 }
@@ -104,6 +110,30 @@ fn expect_same_page(plain: Model, viewer: Str, after: Int, limit: Int) {
   next = if ids.size > limit { "{ids[limit - 1]}" } else { "null" }
   expect listed(viewer, "?after={after}&limit={limit}") == (copy ids.first_items(limit), next)
 }
+
+// Asks for a random page of the register.
+fn expect_same_entries(plain: Model, viewer: Str, edit rng: Rng) {
+  after = rng.below(2) * rng.below(plain.register.size + 1)
+  limit = pick(edit rng, [1, 2, 3, 20])
+  var query = "?after={after}&limit={limit}"
+  var lines = plain.register.filter(line => line.id > after and line.is_visible_to(viewer))
+  if rng.below(2) == 0 {
+    id = 1 + rng.below(plain.papers.size + 1)
+    query += "&receipt={id}"
+    lines.retain(line => line.receipt == id or line.new_receipt == id)
+  }
+
+  if rng.below(2) == 0 {
+    kind = pick(edit rng, kinds)
+    query += "&kind={kind}"
+    lines.retain(line => line.kind == kind)
+  }
+
+  next: Int? = if lines.size > limit { lines[limit - 1].id } else { none }
+  expect_entries(viewer, query, next, lines.first_items(limit).map(line => json.encode(line)))
+}
+
+const kinds: List<Text> = ["load", "pledge", "release", "transfer", "withdraw"]
 
 fn send(action: Action) -> Reply {
   body = json.object()

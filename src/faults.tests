@@ -5,8 +5,8 @@ import tasks
 import server/scenarios { Reply, power_loss, start }
 import ./office { Limits }
 import ./scene {
-  adjust_corn, client, listed, load_corn, pledge, release, transfer, with_limited_server,
-  with_server, withdraw,
+  adjust_corn, client, entry_ids, listed, load_corn, pledge, release, timeless_entries, transfer,
+  with_limited_server, with_server, withdraw,
 }
 
 with scenarios
@@ -34,6 +34,7 @@ test "of several actions with the same version, one succeeds" {
     expect ["kg", "pledged_kg", "version"].all(
       field => receipt.int_at(field) == winner.int_at(field)
     )
+    expect entry_ids("bob") == ([1, 2, 3], "null")
   })
 }
 
@@ -43,6 +44,7 @@ test "loads at once share no ticket, and leave no gap in the ids" {
       simulate(only: [], () => tasks.map_index(4, at => load_corn("T{at / 2}", "bob", 1, 10)))
     expect outcomes(replies) == ["duplicate_ticket", "duplicate_ticket", "ok", "ok"]
     expect listed("bob") == ([1, 2], "null")
+    expect entry_ids("bob") == ([1, 2], "null")
     expect corn("stock") == "[20,0,0,0,0]"
   })
 }
@@ -79,6 +81,7 @@ test "two transfers at once can't both be a caller's last" {
 // All that the calls below can change.
 fn everything() -> List<Text> {
   ["/stock/corn", "/receipts", "/tickets/T2"].map(path => client("op-ann").get(path).body)
+    + [timeless_entries("op-ann"), timeless_entries("bob", "?receipt=1")]
 }
 
 type Change = load | adjust | pledge | release | transfer | withdraw

@@ -26,6 +26,7 @@ fn replies_with(headers: [Header]) -> List<Text> {
     ("/stock/corn", ""),
     ("/receipts", ""),
     ("/receipts/1", ""),
+    ("/entries", ""),
   ]
 
   var replies = List<Text>(), successes = Set<Text>()

@@ -36,7 +36,25 @@ pub type Verb = pledge | release | transfer | withdraw
 pub data Action { caller: Text, verb: Verb, id: Int, version: Int, kg: Int, party: Text }
 
 // Grain that arrived at a grade, or left it if `kg` is negative.
-data Entry { grain: Text, grade: Int, kg: Int, crosses_gate: Bool }
+data Flow { grain: Text, grade: Int, kg: Int, crosses_gate: Bool }
+
+// An entry in the register, without its `at`. A field that's none is left out of its JSON.
+pub data Line is Json {
+  id: Int,
+  kind: Text,
+  by: Text,
+  receipt: Int,
+  version: Int,
+  holder: Text,
+  grain: Text,
+  grade: Int,
+  kg: Int,
+  ticket: Text? = none,
+  lender: Text? = none,
+  to: Text? = none,
+  new_receipt: Int? = none,
+  drawn: List<Int>? = none,
+}
 
 pub data Books is Json {
   grain: Text,
@@ -54,7 +72,8 @@ pub type Model {
   pub readonly papers: List<Paper> = [],
   pub readonly tickets: Map<Text, Text> = Map(),  // each one's record, as JSON
   pub readonly reply: Text = "",                  // the JSON for the last call that succeeded
-  entries: List<Entry> = [],
+  pub readonly register: List<Line> = [],
+  flows: List<Flow> = [],
   senders: List<Text> = [],  // who made each transfer
 }
 
@@ -63,14 +82,14 @@ pub const callers: List<Text> = ["op-ann", "op-al", "opal", "bob", "cy", "dee"]
 pub fn Model.new(caps: Caps) -> Model { Model { caps } }
 
 pub fn Model.books(self, grain: Str) -> Books {
-  entries = @entries.filter(entry => entry.grain == grain)
+  flows = @flows.filter(flow => flow.grain == grain)
   papers = @papers.filter(paper => paper.grain == grain)
   Books {
     grain,
-    stock: List.filled_by(5, at => entries.filter(e => e.grade == at + 1).sum(e => e.kg)),
+    stock: List.filled_by(5, at => flows.filter(f => f.grade == at + 1).sum(f => f.kg)),
     outstanding: List.filled_by(5, at => papers.filter(p => p.grade == at + 1).sum(p => p.kg)),
-    received_kg: entries.filter(e => e.crosses_gate and e.kg > 0).sum(e => e.kg),
-    shipped_kg: entries.filter(e => e.crosses_gate and e.kg < 0).sum(e => -e.kg),
+    received_kg: flows.filter(f => f.crosses_gate and f.kg > 0).sum(f => f.kg),
+    shipped_kg: flows.filter(f => f.crosses_gate and f.kg < 0).sum(f => -f.kg),
   }
 }
 
@@ -80,6 +99,16 @@ pub fn Books.is_covered(self) -> Bool {
 
 pub fn Paper.is_visible_to(self, caller: Str) -> Bool {
   caller.starts_with("op-") or @holder == caller or @lender == caller
+}
+
+pub fn Line.is_visible_to(self, caller: Str) -> Bool {
+  caller.starts_with("op-") or @holder == caller or @lender == caller or @to == caller
+}
+
+// The register's next line, for a paper as its change leaves it.
+fn Model.next_line(self, kind: Str, by: Str, paper: Paper, kg: Int) -> Line {
+  Paper { id, version, holder, grain, grade, .. } = paper
+  Line { id: @register.size + 1, kind, by, receipt: id, version, holder, grain, grade, kg }
 }
 
 // Joins the fields of two JSON objects.
@@ -106,7 +135,7 @@ pub fn Model.load(edit self, caller: Str, load: Load) -> Text {
   while kg * (1000 - base) > net * (1000 - load.moisture) { kg -= 1 }
   if kg == 0 { return "zero_weight" }
 
-  @entries.push(Entry { grain: load.grain, grade: load.grade, kg, crosses_gate: true })
+  @flows.push(Flow { grain: load.grain, grade: load.grade, kg, crosses_gate: true })
   @papers.push(Paper {
     id: @papers.size + 1,
     grain: load.grain,
@@ -114,6 +143,9 @@ pub fn Model.load(edit self, caller: Str, load: Load) -> Text {
     holder: load.holder,
     kg,
   })
+
+  line = @next_line("load", caller, @papers[@papers.size - 1], kg)
+  @register.push(Line { ..line, ticket: load.ticket })
 
   more = json.object()
     .put("kind", "load")
@@ -135,15 +167,15 @@ pub fn Model.adjust(edit self, caller: Str, move: Move) -> Text {
   var tried = copy self
   if from_grade is some(grade) {
     if @books(grain).stock[grade - 1] < kg { return "insufficient" }
-    tried.entries.push(Entry { grain, grade, kg: -kg, crosses_gate: to_grade is none })
+    tried.flows.push(Flow { grain, grade, kg: -kg, crosses_gate: to_grade is none })
   }
 
   if to_grade is some(grade) {
-    tried.entries.push(Entry { grain, grade, kg, crosses_gate: from_grade is none })
+    tried.flows.push(Flow { grain, grade, kg, crosses_gate: from_grade is none })
   }
 
   if not tried.books(grain).is_covered() { return "uncovered" }
-  @entries = tried.entries
+  @flows = tried.flows
   more = json.object().put("kind", "adjustment").put("operator", caller)
   @file(ticket, json.encode(move), more.finish())
   "ok"
@@ -186,13 +218,18 @@ pub fn Model.act(edit self, action: Action) -> Text {
 fn Model.carry_out(edit self, action: Action) {
   var paper = copy @papers[action.id - 1]
   (grain, kg) = (copy paper.grain, action.kg)
-  var extra: Text? = none
+  paper.version += 1
+  var extra: Text? = none, line = @next_line(action.verb.name, action.caller, paper, kg)
   match action.verb {
     :pledge => {
       paper.pledged_kg += kg
       paper.lender = action.party
+      line.lender = action.party
     }
-    :release => paper.pledged_kg -= kg
+    :release => {
+      paper.pledged_kg -= kg
+      line.lender = paper.lender
+    }
     :transfer => {
       paper.kg -= kg
       @senders.push(action.caller)
@@ -206,6 +243,8 @@ fn Model.carry_out(edit self, action: Action) {
       })
 
       extra = json.object().put("new_receipt", @papers.size).finish()
+      line.to = action.party
+      line.new_receipt = @papers.size
     }
     :withdraw => {
       paper.kg -= kg
@@ -214,16 +253,17 @@ fn Model.carry_out(edit self, action: Action) {
         while stock[grade - 1] == 0 { grade -= 1 }
         stock[grade - 1] -= 1
         drawn[grade - 1] += 1
-        @entries.push(Entry { grain, grade, kg: -1, crosses_gate: true })
+        @flows.push(Flow { grain, grade, kg: -1, crosses_gate: true })
       }
 
       extra = json.object().put("drawn", drawn).finish()
+      line.drawn = drawn
     }
   }
 
   if paper.pledged_kg == 0 { paper.lender = none }
   if paper.kg == 0 { paper.status = "closed" }
-  paper.version += 1
+  @register.push(line)
   @reply = if extra is some(more) { joined(json.encode(paper), more) } else { json.encode(paper) }
   @papers[action.id - 1] = paper
 }

@@ -1,6 +1,6 @@
 // Plays each scene in two worlds that differ only in a secret, and expects an outsider to be sent
-// the same bytes in both, by every route (R8). Ids and the totals of stock are public by the spec,
-// so each secret leaves those alone.
+// the same bytes in both, by every route (R8, R21). Ids and the totals of stock are public by the
+// spec, so each secret leaves those alone.
 import server/scenarios { Reply }
 import server/two_worlds
 import ./scene { client, load_corn, pledge, release, transfer, with_callers, withdraw }
@@ -36,7 +36,9 @@ fn expect_hidden(first: concurrent fn() -> Reply, second: concurrent fn() -> Rep
     _ = client("opal").post("/adjustments", sale)
     worlds.also_get([
       "/receipts/2", "/receipts/4", "/receipts?limit=1", "/receipts?limit=2", "/receipts?after=3",
-      "/tickets/T3",
+      "/tickets/T3", "/entries?limit=1", "/entries?limit=2", "/entries?receipt=2",
+      "/entries?receipt=4", "/entries?kind=load&after=3", "/entries?kind=pledge",
+      "/entries?kind=transfer",
     ])
   })
 }
