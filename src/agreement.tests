@@ -133,7 +133,7 @@ fn expect_same_entries(plain: Model, viewer: Str, edit rng: Rng) {
   expect_entries(viewer, query, next, lines.first_items(limit).map(line => json.encode(line)))
 }
 
-const kinds: List<Text> = ["load", "pledge", "release", "transfer", "withdraw"]
+const kinds: List<Text> = ["load", "pledge", "release", "transfer", "withdraw", "opening"]
 
 fn send(action: Action) -> Reply {
   body = json.object()

@@ -1,30 +1,38 @@
 // An entry in the register, which records one thing that happened to a receipt.
 import json { Json }
-import ./grain { Amount, Grade, GradeList, Grain }
+import ./grain { Amount, Grade, GradeList, Grain, Weight }
 
 pub data Entry {
   at: Moment,
-  by: Text?,
+  by: Text?,  // the caller, which an opening doesn't have
   receipt: Int,
   version: Int,  // This and the next three are the receipt's, after the change.
   holder: Text,
   grain: Grain,
   grade: Grade,
-  kg: Amount,  // the weight credited or asked for
+  kg: Amount,  // the weight credited or asked for, or in an opening the receipt's
   event: Event,
 }
 
 // An entry's kind, with the fields that only that kind has. It's both stored and sent as JSON.
-pub type Event = load(Loaded) | pledge(Lent) | release(Lent) | transfer(Sent) | withdraw(Shipped)
+pub type Event =
+  | load(Loaded)
+  | pledge(Lent)
+  | release(Lent)
+  | transfer(Sent)
+  | withdraw(Shipped)
+  | opening(Opened)
 
 pub data Loaded { ticket: Text }
 pub data Lent { lender: Text }
 pub data Sent { to: Text, new_receipt: Int }
 pub data Shipped { drawn: GradeList }
+pub data Opened { pledged_kg: Weight, lender: Text? }
 
+pub Opened is Json { writes_null = true }
 pub Event is Json { tag = :member("kind") }
 
-pub type Kind = load | pledge | release | transfer | withdraw
+pub type Kind = load | pledge | release | transfer | withdraw | opening
 
 pub fn Entry.kind(self) -> Kind {
   match @event {
@@ -33,6 +41,7 @@ pub fn Entry.kind(self) -> Kind {
     :release(_) => :release
     :transfer(_) => :transfer
     :withdraw(_) => :withdraw
+    :opening(_) => :opening
   }
 }
 
@@ -41,6 +50,7 @@ pub fn Entry.other_party(self) -> Text? {
   match @event {
     :pledge(lent) | :release(lent) => lent.lender
     :transfer(sent) => sent.to
+    :opening(opened) => opened.lender
     :load(_) | :withdraw(_) => none
   }
 }

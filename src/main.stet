@@ -9,10 +9,12 @@ import server/http
 import server/rules
 import server/saved_state
 import server/saved_state_disk
+import server/store
 import ./action_routes
 import ./entry_routes
 import ./office { Limits, Office }
 import ./receipt_routes
+import ./register
 import ./state { database }
 import ./stock_routes
 import ./ticket_routes
@@ -36,7 +38,7 @@ fn add_routes(edit router: http.Router<Text>) {
 
 pub fn main() {
   // These are the spec's limits. Only slow/full_size.py reaches the first two.
-  claim before serve(limits) {
+  claim before serve(limits, _) {
     limits.tickets == 1_000_000
       and limits.receipts == 1_000_000
       and limits.open_receipts_per_holder == 10_000
@@ -46,7 +48,25 @@ pub fn main() {
   serve(Limits {})
 }
 
-pub fn serve(limits: Limits) {
+// Adds what data from an earlier release lacks. It looks before each change, because on a full disk
+// the store may refuse even one that saves nothing, and the server has to start there too.
+fn upgrade(openings_per_change: Int) {
+  if database.state().lacks_counts() {
+    database.change(rules.no_caller(), (state, tx) => {
+      tx.allow_when_full()  // so that older data still opens when memory is short
+      state.count_older_transfers()
+    })
+  }
+
+  while store.read_state(database.state(), state => register.lacks_openings(state)) {
+    database.change(rules.no_caller(), (state, tx) => {
+      tx.allow_when_full()
+      register.add_openings(edit state, tx.now, openings_per_change)
+    })
+  }
+}
+
+pub fn serve(limits: Limits, openings_per_change: Int = 1000) {
   system.private_file_modes()  // so that this machine's other users can't read what it saves
   port = settings.port("PORT") else 8080
   tokens = config.tokens_from_env("TOKENS")
@@ -60,11 +80,7 @@ pub fn serve(limits: Limits) {
   http_config.validate(host)
   with saved_state.Store = saved_state_disk.open(database, store_options),
       settings.Given = settings.give(office) {
-    database.change(rules.no_caller(), (state, tx) => {
-      tx.allow_when_full()  // so that older data still opens when memory is short
-      state.count_older_transfers()
-    })
-
+    upgrade(openings_per_change)
     cores.each(config.core_count(port), _ => {
       http.serve(
         host,

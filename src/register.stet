@@ -1,5 +1,5 @@
-// Writes the register (R19, R20).
-import ./entry { Entry, Event }
+// Writes the register (R19, R20, R22).
+import ./entry { Entry, Event, Opened }
 import ./grain { Amount }
 import ./state { State }
 
@@ -28,4 +28,36 @@ pub fn record(
   }
 
   state.entries.insert(last + 1, entry)
+}
+
+// Whether this is data from before the register, with an open receipt that has no entry yet. No
+// call may be taken while it is.
+pub fn lacks_openings(state: State) -> Bool {
+  for done in opened_through(state)..state.receipts.size() {
+    if state.receipts.get(done + 1) is some(receipt) and receipt.is_open() { return true }
+  }
+
+  false
+}
+
+// Writes up to `count` of those openings, since a full office's are too many for one change.
+pub fn add_openings(edit state: State, now: Moment, count: Int) {
+  require count > 0
+
+  var written = 0
+  for done in opened_through(state)..state.receipts.size() {
+    receipt = state.receipts.get(done + 1) else panic("the ids have no gaps")
+    if not receipt.is_open() { continue }
+    opened = Opened { pledged_kg: receipt.pledged_kg(), lender: receipt.pledge?.lender }
+    record(edit state, now, none, done + 1, receipt.kg, :opening(opened))
+    written += 1
+    if written == count { return }
+  }
+}
+
+// No receipt up to this id still needs an opening. They're written in order, so a start that was
+// killed goes on from the last one. An entry of any other kind shows that they were finished.
+fn opened_through(state: State) -> Int {
+  last = state.entries.get(state.entries.size()) else return 0
+  if last.event is :opening(_) { last.receipt } else { state.receipts.size() }
 }

@@ -77,6 +77,10 @@ pub fn State.count_open_receipts(self, holder: Str) -> Int {
 // A caller has no row until their first transfer.
 pub fn State.transfers_by(self, caller: Str) -> Int { @transfers.get(caller) else 0 }
 
+pub fn State.lacks_counts(self) -> Bool {
+  @transfers.size() == 0 and @receipts.all().any(row => row.value().parent is not none)
+}
+
 // Data from before the limit on transfers has no counts, so this works them out from its receipts.
 // It has to run before any call does, since a single count is taken to mean that all are there.
 pub fn State.count_older_transfers(edit self) {

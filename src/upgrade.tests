@@ -1,4 +1,5 @@
-// Starts the server on data that was saved before transfers had a limit, and so has no counts.
+// Starts the server on data that earlier releases saved. It has no register, and the first
+// release's has no counts of transfers either.
 import server/rules
 import server/saved_state { Tx }
 import server/scenarios { kill, power_loss, run_command, set_disk_fault, start }
@@ -7,12 +8,15 @@ import ./ledger { Ledger }
 import ./main
 import ./office { Limits }
 import ./receipt { Receipt, Terms }
-import ./scene { client, expect_error, load_corn, tokens_setting, transfer, withdraw }
+import ./scene {
+  client, entry_ids, expect_entries, expect_error, load_corn, release, tokens_setting, transfer,
+  with_server, withdraw,
+}
 import ./ticket { Ticket }
 
 with scenarios
 
-// The tables that were stored then. Indexes aren't saved.
+// The tables that the first release stored. Indexes aren't saved.
 type OldState {
   ledgers: store.Table<Text, Ledger> = store.Table(),
   tickets: store.Table<Text, Ticket> = store.Table(),
@@ -23,6 +27,20 @@ OldState is store.Tables
 
 OldState is saved_state.Stored {
   fn rules(_before: OldState, _after: OldState, edit _tx: Tx) {}
+}
+
+// The second release's.
+type CountedState {
+  ledgers: store.Table<Text, Ledger> = store.Table(),
+  tickets: store.Table<Text, Ticket> = store.Table(),
+  receipts: store.Table<Int, Receipt> = store.Table(),
+  transfers: store.Table<Text, Int> = store.Table(),
+}
+
+CountedState is store.Tables
+
+CountedState is saved_state.Stored {
+  fn rules(_before: CountedState, _after: CountedState, edit _tx: Tx) {}
 }
 
 // Receipts 1, 2 and 3 are Bob's, Cy's and Dee's. Bob has made four transfers, Cy two and Dee none.
@@ -49,6 +67,9 @@ fn add_old_rows(edit state: OldState) {
     state.receipts.put(id, receipt)
     state.receipts.insert(state.receipts.size() + 1, part)
   }
+
+  loan = Terms { version: 1, kg: 4 }
+  expect state.receipts.update(6, receipt => receipt.pledge_to("dee", loan, "cy", parties))
 }
 
 fn save_old_data() -> u8 {
@@ -60,16 +81,34 @@ fn save_old_data() -> u8 {
   0
 }
 
-// The scene starts the server itself, which then allows each caller three transfers.
+fn save_counts() -> u8 {
+  database = saved_state.Database<CountedState>.new()
+  with saved_state.Store = database.open() {
+    database.change(rules.no_caller(), (state, _) => {
+      state.transfers.put("bob", 4)
+      state.transfers.put("cy", 2)
+    })
+  }
+
+  0
+}
+
+// The scene starts the server itself, which then allows each caller three transfers, and needs
+// three changes for the seven openings.
 fn with_old_data(scene: fn()) {
   scenarios.run(
     () => {
-      main.serve(Limits { transfers_per_caller: 3 }) catch _ { return 1 }  // as `main` exits
+      main.serve(Limits { transfers_per_caller: 3 }, openings_per_change: 3) catch _ {
+        return 1  // as `main` exits
+      }
+
       0
     },
     autostart: false,
     settings: [tokens_setting(["op-ann", "bob", "cy", "dee"])],
-    other_programs: _ => save_old_data() catch _ { 1 },
+    other_programs: name => (if name == "old" { save_old_data() } else { save_counts() }) catch _ {
+      1
+    },
     () => {
       expect run_command("", program: "old").exit_code == 0
       scene()
@@ -96,6 +135,23 @@ fn everyones_transfers_left() -> [Int; 3] {
   [transfers_left("bob", 1), transfers_left("cy", 2), transfers_left("dee", 3)]
 }
 
+// Receipts 4 and 5 are closed, so they have none.
+fn openings() -> List<Text> {
+  free = `"pledged_kg": 0, "lender": null`
+  [
+    (1, 1, 4, "bob", 70, free),
+    (2, 2, 2, "cy", 90, free),
+    (3, 3, 1, "dee", 100, free),
+    (4, 6, 2, "dee", 10, `"pledged_kg": 4, "lender": "cy"`),
+    (5, 7, 1, "bob", 10, free),
+    (6, 8, 1, "dee", 10, free),
+    (7, 9, 1, "dee", 10, free),
+  ].map(((id, receipt, version, holder, kg, pledge)) => """
+    \{"id": {id}, "kind": "opening", "by": null, "receipt": {receipt}, "version": {version},
+    "holder": "{holder}", "grain": "corn", "grade": 1, "kg": {kg}, {pledge}}
+    """)
+}
+
 test "older transfers count, once, and a caller who's past the limit can do all else" {
   with_old_data(() => {
     for _ in 0..each(1, 2) { start([]) }
@@ -116,12 +172,13 @@ test "they count for a name that isn't in TOKENS at the first start" {
   })
 }
 
-test "whatever fails during the first start, they're counted once" {
-  set_time_limit(120s)
+test "whatever fails during the first start, they're counted once, and each opening is written once" {
+  set_time_limit(300s)
   with_old_data(() => {
     simulate(() => start([]))
     power_loss()
     start([])
+    expect_entries("op-ann", "", none, openings())
     expect everyones_transfers_left() == [0, 1, 3]
   })
 }
@@ -133,5 +190,35 @@ test "once they're counted, it starts on a full disk" {
     set_disk_fault(:full)
     start([])
     expect client("bob").get("/receipts/1").int_at("kg") == 70
+    expect_entries("op-ann", "", none, openings())
+  })
+}
+
+test "each open receipt gets one opening, as it stood, whichever release saved it" {
+  with_old_data(() => {
+    if each(false, true) { expect run_command("", program: "counting").exit_code == 0 }
+    for _ in 0..each(1, 2) { start([]) }
+    expect_entries("op-ann", "", none, openings())
+
+    expect release("cy", 6, 2, 4).status() == 200
+    expect transfer("dee", 9, 1, 1, "bob").int_at("new_receipt") == 10
+    expect load_corn("T1", "bob", 1, 10).status() == 201
+    kill()
+    start([])
+    expect_entries("op-ann", "?kind=opening", none, openings())
+    expect entry_ids("op-ann", "?after=7").0 == [8, 9, 10]
+
+    // Cy holds receipt 2, and was the lender on receipt 6.
+    expect entry_ids("cy").0 == [2, 4, 8]
+  })
+}
+
+test "a new office gets no openings, and starts on a full disk with nothing to count" {
+  with_server(() => {
+    for at in 0..10 { expect load_corn("T{at}", "bob", 1, 10).status() == 201 }
+    kill()
+    set_disk_fault(:full)
+    start([])
+    expect entry_ids("bob").0.size == 10
   })
 }
