@@ -1,7 +1,7 @@
 // Writes the register (R19, R20, R22).
 import ./entry { Entry, Event, Opened }
 import ./grain { Amount }
-import ./state { State }
+import ./state { State, after_entry, replay, replay_ignores_later }
 
 // Adds an entry for receipt `id`, which has to be saved first, as the change leaves it.
 pub fn record(
@@ -12,6 +12,10 @@ pub fn record(
   kg: Amount,
   take event: Event,
 ) {
+  claim state.entries.row(state.entry_count()) is some(added) and every other: Int {
+    state.replayed(other) == after_entry((old state).replayed(other), other, added)
+  }
+
   receipt = state.receipts.get(id) else panic("the receipt is saved before its entry")
   last = state.entries.size()  // None is ever removed, so the count is the last id.
   second = now.round_down(1s)
@@ -27,7 +31,13 @@ pub fn record(
     event,
   }
 
+  spec earlier = state.entries.contents()
   state.entries.insert(last + 1, entry)
+  prove every other: Int {
+    replay(state.entries.contents(), other, last) == replay(earlier, other, last)
+  } by {
+    replay_ignores_later(earlier, state.entries.contents(), other, last)
+  }
 }
 
 // Whether this is data from before the register, with an open receipt that has no entry yet. No
@@ -46,6 +56,16 @@ pub fn add_openings(edit state: State, now: Moment, count: Int) {
 
   var written = 0
   for done in opened_through(state)..state.receipts.size() {
+    invariant identical(state.receipts, (old state).receipts)
+    invariant every id: Int {
+      if (old state).entries.row(id) is some(entry) {
+        identical(state.entries.row(id), some(entry))
+      }
+    }
+
+    invariant if (old state).register_adds_up() { state.register_adds_up() }
+    invariant if (old state).has_entries_in_order() { state.has_entries_in_order() }
+
     receipt = state.receipts.get(done + 1) else panic("the ids have no gaps")
     if not receipt.is_open() { continue }
     opened = Opened { pledged_kg: receipt.pledged_kg(), lender: receipt.pledge?.lender }

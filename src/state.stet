@@ -1,5 +1,5 @@
 // The stored data, and the rules that every change to it has to follow.
-part stock_rule, transfer_rule
+part register_rule, stock_rule, transfer_rule
 
 import server/saved_state { Tx }
 import server/store
@@ -120,7 +120,7 @@ pub State is saved_state.Stored {
   // These run after every change, and `stet prove` shows that no route can break one. The claims on
   // Ledger and Receipt have the rules about a single row.
   fn rules(before: State, after: State, edit tx: Tx) {
-    State { ledgers: _, tickets, receipts, transfers: _, entries: _ } = after
+    State { ledgers: _, tickets, receipts, transfers: _, entries } = after
 
     owed_adds_up = Grain.all.all(grain => {
       (was, now) = (before.ledger(grain).outstanding, after.ledger(grain).outstanding)
@@ -216,6 +216,10 @@ pub State is saved_state.Stored {
     kept_stock = tx.keeps_rule("stock only moves by a ticket or a withdrawal", moves_are_recorded)
     proved require kept_stock
 
+    entries_stay = entries.all_old_rows(before.entries, _ => false)
+    kept_entries = tx.keeps_rule("an entry is never changed or removed", entries_stay)
+    proved require kept_entries
+
     if not tx.skips_proof {
       proved require if before.has_no_gaps() { after.has_no_gaps() }
       proved require if before.has_every_parent() { after.has_every_parent() }
@@ -224,6 +228,11 @@ pub State is saved_state.Stored {
           and before.has_right_counts() {
         after.has_right_counts() and keeps_to_shares(before, after)
       }
+
+      proved require has_its_entry(before, after)
+      proved require invents_no_entry(before, after, tx.user_id)
+      proved require if before.has_entries_in_order() { after.has_entries_in_order() }
+      proved require if before.register_adds_up() { after.register_adds_up() }
     }
   }
 }

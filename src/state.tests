@@ -3,6 +3,7 @@ import format
 import ./cover { Adjustment }
 import ./receipt { Terms }
 import ./refusal { Refusal }
+import ./register
 import ./ticket { AdjustmentRecord, Load }
 
 fn parties() -> Set<Text> { Set.of(["cy", "dee"]) }
@@ -13,6 +14,7 @@ fn pledged_state() -> State {
   var state = State {}, receipt = Receipt(:corn, 2, "bob", 100)
   receipt.pledge_to("bob", Terms { version: 1, kg: 60 }, "cy", parties())
   state.receipts.insert(1, receipt)
+  register.add_openings(edit state, Moment.epoch(), 1)
   state.edit_ledger(:corn, ledger => ledger.receive(2, 100))
   own_grain = Adjustment { from_grade: none, to_grade: 2, kg: 10 }
   state.tickets.insert("A1", ticket_by("op-ann", own_grain))
@@ -308,4 +310,10 @@ test "a withdrawal ships no more than comes off its receipt, and nothing comes i
     ledger.adjust(sale)
     ledger.adjust(Adjustment { from_grade: none, to_grade: 2, kg: 1 })
   }))
+}
+
+test "an entry is never changed or removed" {
+  rule = "an entry is never changed or removed"
+  expect broken_by("op-ann", state => _ = state.entries.update(1, entry => entry.kg = 99)) == rule
+  expect broken_by("op-ann", state => state.entries.remove(1)) == rule
 }
