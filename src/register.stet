@@ -43,7 +43,13 @@ pub fn record(
 // Whether this is data from before the register, with an open receipt that has no entry yet. No
 // call may be taken while it is.
 pub fn lacks_openings(state: State) -> Bool {
+  claim if state.has_no_gaps() and is_partly_opened(state) {
+    result == not state.register_adds_up()
+  }
+
   for done in opened_through(state)..state.receipts.size() {
+    invariant are_closed(state, last_opened(state), done)
+
     if state.receipts.get(done + 1) is some(receipt) and receipt.is_open() { return true }
   }
 
@@ -53,6 +59,7 @@ pub fn lacks_openings(state: State) -> Bool {
 // Writes up to `count` of those openings, since a full office's are too many for one change.
 pub fn add_openings(edit state: State, now: Moment, count: Int) {
   require count > 0
+  claim if is_partly_opened(old state) { is_partly_opened(state) }
 
   var written = 0
   for done in opened_through(state)..state.receipts.size() {
@@ -63,6 +70,8 @@ pub fn add_openings(edit state: State, now: Moment, count: Int) {
       }
     }
 
+    invariant last_opened(state) <= done and are_closed(state, last_opened(state), done)
+    invariant if is_partly_opened(old state) { is_partly_opened(state) }
     invariant if (old state).register_adds_up() { state.register_adds_up() }
     invariant if (old state).has_entries_in_order() { state.has_entries_in_order() }
 
@@ -78,6 +87,31 @@ pub fn add_openings(edit state: State, now: Moment, count: Int) {
 // No receipt up to this id still needs an opening. They're written in order, so a start that was
 // killed goes on from the last one. An entry of any other kind shows that they were finished.
 fn opened_through(state: State) -> Int {
+  claim result == last_opened(state)
+
   last = state.entries.get(state.entries.size()) else return 0
   if last.event is :opening(_) { last.receipt } else { state.receipts.size() }
+}
+
+spec fn last_opened(state: State) -> Int {
+  last = state.entries.row(state.entry_count()) else return 0
+  if last.event is :opening(_) { last.receipt } else { state.receipts.size() }
+}
+
+// What's true between two batches, so wherever a start is killed.
+spec fn is_partly_opened(state: State) -> Bool {
+  every id: Int {
+    if id <= last_opened(state) { state.adds_up_for(id) } else { state.replayed(id) is none }
+  }
+}
+
+spec fn are_closed(state: State, after: Int, through: Int) -> Bool {
+  every id: Int {
+    if after < id <= through and state.receipts.row(id) is some(receipt) { receipt.kg == 0 }
+  }
+}
+
+pub proof fn older_data_is_partly_opened(state: State) {
+  require state.has_no_gaps() and state.entry_count() == 0
+  claim is_partly_opened(state)
 }

@@ -238,7 +238,7 @@ pub State is saved_state.Stored {
 }
 
 // R3.
-spec fn State.has_no_gaps(self) -> Bool {
+pub spec fn State.has_no_gaps(self) -> Bool {
   every id: Int {
     (@receipts.row(id) is not none) == (1 <= id <= @receipts.size())
   }
