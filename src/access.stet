@@ -80,6 +80,8 @@ pub fn visible_entries(
   after: Int,
   count: Size,
 ) -> List<(Int, Entry)> {
+  claim every (id, entry) in result { entry_shown_to(caller, state, id) == entry }
+
   var ids = List<Int>()
   for kind in Kind.all {
     if filter.kind is some(wanted) and wanted != kind { continue }
@@ -100,10 +102,24 @@ pub fn visible_entries(
 
 // A proof knows nothing of an index on disk, so each entry that one gives is checked.
 fn indexed_entry(state: State, caller: Str, id: Int) -> Entry {
+  claim entry_shown_to(caller, state, id) == result
+
   entry = state.entries.get(id) else panic("an index only has entries that exist")
   if not (is_operator(caller) or entry.holder == caller or entry.other_party() == caller) {
     panic("an entry is only indexed under the parties that it names")
   }
 
   entry
+}
+
+// R21 in the spec's own words: the entry with this id, if there's one that the caller may see.
+pub spec fn entry_shown_to(caller: Str, state: State, id: Int) -> Entry? {
+  entry = state.entries.row(id) else return none
+  may_see = caller.starts_with("op-")
+    or entry.holder == caller
+    or (entry.event is :pledge(pledged) and pledged.lender == caller)
+    or (entry.event is :release(released) and released.lender == caller)
+    or (entry.event is :opening(opened) and opened.lender == caller)
+    or (entry.event is :transfer(sent) and sent.to == caller)
+  if may_see { entry } else { none }
 }

@@ -4,7 +4,7 @@ import json { Json }
 import time { Timestamp }
 import server/http { Request, SignedIn }
 import server/verbs { Verbs }
-import ./access { visible_entries }
+import ./access { entry_shown_to, visible_entries }
 import ./entry { Entry, Event, Filter, Kind }
 import ./fields { read_digits, valid }
 import ./grain { Amount, Grade, Grain }
@@ -57,6 +57,9 @@ data PageReply { entries: List<EntryReply>, next: Int? }
 PageReply is Json { writes_null = true }
 
 fn list_entries(caller: SignedIn<Text>, request: Request, query: PageQuery) -> PageReply {
+  claim before page_for(_, viewer, _, _, _) { viewer == caller.id }
+  claim if succeeds { page_for returned _ }
+
   after = refusing(() => read_digits(query.after, 0, 1_000_000_000_000_000))
   limit = refusing(() => read_digits(query.limit, 1, 500))
   filter = refusing(() => read_filter(query))
@@ -65,6 +68,9 @@ fn list_entries(caller: SignedIn<Text>, request: Request, query: PageQuery) -> P
 
 fn page_for(state: State, caller: Str, filter: Filter, after: Int, limit: Int) -> PageReply {
   require 1 <= limit <= 500
+  claim every shown in result.entries {
+    entry_shown_to(caller, state, shown.id) is some(entry) and shown == EntryReply(shown.id, entry)
+  }
 
   // The extra one tells whether more follow.
   found = visible_entries(state, caller, filter, after, limit + 1)

@@ -3,7 +3,7 @@
 import format
 import ./access { check_operator, shown_to, visible_receipt }
 import ./cover { Adjustment, adjust, draw }
-import ./entry { Lent, Loaded, Sent, Shipped }
+import ./entry { Event, Lent, Loaded, Sent, Shipped }
 import ./grain { GradeList, Grain }
 import ./receipt { Receipt, Terms, check_party, may_pledge, may_release, may_use }
 import ./refusal { Refusal }
@@ -44,6 +44,10 @@ pub fn Office.take_load(
   // settle its weights, its receipt and the stock.
   claim if succeeds {
     state.tickets.row(id) == result and result is :load(filed) and filed.load.value == load
+  }
+
+  claim if succeeds {
+    last_event(state) is some(:load(loaded)) and loaded.ticket == id
   }
 
   check_operator(operator)
@@ -121,6 +125,10 @@ pub fn Office.pledge(
       and result.pledged_kg() == was.pledged_kg() + terms.kg
   }
 
+  claim if succeeds {
+    last_event(state) is some(:pledge(lent)) and lent.lender == lender
+  }
+
   var receipt = visible_receipt(state, caller, id)
   receipt.pledge_to(caller, terms, lender, @callers)
   state.receipts.put(id, receipt)
@@ -140,6 +148,10 @@ pub fn Office.release(
   claim if (old state).receipts.row(id) is some(was) { succeeds == may_release(was, caller, terms) }
   claim if succeeds and (old state).receipts.row(id) is some(was) {
     state.receipts.row(id) == result and result.pledged_kg() == was.pledged_kg() - terms.kg
+  }
+
+  claim if succeeds {
+    last_event(state) is some(:release(lent)) and lent.lender == caller
   }
 
   var receipt = visible_receipt(state, caller, id)
@@ -179,6 +191,10 @@ pub fn Office.transfer(
       and issued.holder == to
       and issued.kg == terms.kg
       and issued.parent == id
+  }
+
+  claim if succeeds {
+    last_event(state) is some(:transfer(sent)) and sent.to == to and sent.new_receipt == result.1
   }
 
   var receipt = visible_receipt(state, caller, id)
@@ -224,6 +240,10 @@ pub fn Office.withdraw(
       }
   }
 
+  claim if succeeds {
+    last_event(state) is some(:withdraw(shipped)) and shipped.drawn == result.1
+  }
+
   var receipt = visible_receipt(state, caller, id)
   receipt.withdraw(caller, terms)
   state.receipts.put(id, receipt)
@@ -256,3 +276,6 @@ spec fn Office.may_file(self, state: State, operator: Str, id: Str) -> Bool {
 
 // Whether the office has room for one more receipt.
 spec fn Office.has_room(self, state: State) -> Bool { state.receipts.size() < @limits.receipts }
+
+// The kind of the latest entry, with its own fields. The rules on every change settle the others.
+spec fn last_event(state: State) -> Event? { state.entries.row(state.entry_count())?.event }
