@@ -73,6 +73,8 @@ def transfer_limit(server):
     status, record = Client("op-ann").load("T48", "cy", 20_000)
     assert (status, record["receipt"]) == (201, 100_049)
     assert Client("cy").post("/receipts/100049/transfer", version=1, to="bob", kg=1)[0] == 200
+    assert [entry["id"] for entry in Client("op-ann").entries()] == list(range(1, 100_051))
+    assert [entry["id"] for entry in Client("cy").entries()] == [100_049, 100_050]
 
 
 def race():
@@ -82,6 +84,7 @@ def race():
         statuses = at_once(16, lambda at: bobs[at].post("/receipts/1/withdraw", version=version, kg=1)[0])
         assert sorted(statuses) == [200] + [409] * 15, statuses
     assert bobs[0].get("/stock/corn")["shipped_kg"] == 50
+    assert [entry["version"] for entry in bobs[0].entries()] == list(range(1, 52))
 
 
 def kill_under_load(server):
@@ -111,6 +114,9 @@ def kill_under_load(server):
     assert ids == list(range(1, len(ids) + 1)) and len(answered) <= len(ids) <= len(answered) + 16
     books = ann.get("/stock/corn")
     assert books["stock"] == books["outstanding"] == [0, 10 * len(ids), 0, 0, 0]
+    entries = list(Client("cy").entries())
+    assert [entry["id"] for entry in entries] == [entry["receipt"] for entry in entries] == ids
+    assert all(entries[record["receipt"] - 1]["ticket"] == record["ticket"] for record in answered)
 
 
 def private_files(server):

@@ -90,11 +90,17 @@ class Client:
         )
 
     def receipts(self):
-        """Yields every receipt that this caller may see, from pages of the largest size."""
+        return self.paged("receipts")
+
+    def entries(self, filters=""):
+        return self.paged("entries", filters)
+
+    def paged(self, name, filters=""):
+        """Yields all of a list that this caller may see, from pages of the largest size."""
         after = 0
         while after is not None:
-            page = self.get(f"/receipts?after={after}&limit=500")
-            yield from page["receipts"]
+            page = self.get(f"/{name}?after={after}&limit=500{filters}")
+            yield from page[name]
             after = page["next"]
 
 
