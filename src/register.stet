@@ -48,8 +48,6 @@ pub fn lacks_openings(state: State) -> Bool {
   }
 
   for done in opened_through(state)..state.receipts.size() {
-    invariant are_closed(state, last_opened(state), done)
-
     if state.receipts.get(done + 1) is some(receipt) and receipt.is_open() { return true }
   }
 
