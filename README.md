@@ -1,11 +1,11 @@
 # Grain Warehouse Receipt Office
 
-An HTTP service that turns weighed loads of grain into receipts, which farmers transfer, pledge to lenders and redeem. SPEC.md gives its routes and rules.
+An HTTP service that turns weighed loads of grain into receipts, which farmers transfer, pledge to lenders and redeem. A register, at `GET /entries`, records what happens to each. SPEC.md gives its routes and rules.
 
 ## Running it
 Build it with `stet build`, and start it with a port, a data folder and its callers. A name that begins with `op-` is an operator. Use random tokens in place of these.
 
-    PORT=8080 DATA=data TOKENS=op-ann:[REDACTED],bob:[REDACTED] tmp/main
+    PORT=8080 DATA=data STET_MEMORY=1G TOKENS=op-ann:[REDACTED],bob:[REDACTED] tmp/main
 
 It listens on 127.0.0.1 alone, so callers on other machines need a proxy. It answers to any host name. Weigh in a load for Bob, and have him withdraw some of it:
 
@@ -16,11 +16,15 @@ It listens on 127.0.0.1 alone, so callers on other machines need a proxy. It ans
 
 **Never give a name to someone else.** Whoever has a name in TOKENS gets its receipts, and can release what's pledged to it. If you drop a lender's name, the pledges to it stay until you put it back.
 
-The data is kept in memory, and each change is synced to disk before it's answered. A million tickets and receipts took about 340 MB, and 2 s to start. Give it 1 GB.
+The register is kept on disk and the rest of the data in memory, and each change is synced to disk before it's answered. A million tickets and pledged receipts, with 3,000,000 entries, took at most 530 MB of memory, 4 s to start and 13 ms for the slowest page of entries. Give it 1 GB, and say so with STET_MEMORY=1G or a container's limit, since the register's caches are sized by that.
+
+**An entry takes about 75 bytes of disk, and a transfer's about 160,** with names of up to 20 characters. Allow three times that, as the files are rewritten from time to time. The store also holds up to 350 MB in reserve, and that full office took 730 MB in all.
+
+**Callers could fill the disk.** Entries have no limit, and a holder and a lender can pledge and release the same grain without end. On a full disk every change gets 507, loads included, so watch the free space.
 
 Stop the service cleanly before you copy, move or restore DATA. If the folder is replaced while it runs, it goes on writing to the old one. If its journal is cut short after a kill, it starts with what's left, and at most logs a line. Once it has data, set DATA_THERE=1, so that a mistyped DATA can't start an empty office.
 
-The first start on data from before the limit on transfers counts them from the receipts, and needs a little room on the disk. Earlier releases refuse data that has the counts.
+The first start on data from an earlier release writes an `opening` entry for each open receipt, which took 21 s for a million. It also counts the transfers, if that release didn't. It needs room on the disk, and if it's stopped, the next start finishes the work. Earlier releases refuse the data afterwards, so back it up first if you may go back.
 
 ## Limits
 A call that a limit refuses gets 409 `limit_reached`.
@@ -44,8 +48,11 @@ No route can save a change that breaks one of these, and that includes routes ad
 - **Changes to receipts.** Only its lender lowers a pledge, and they can't pass it to anyone else. Only its holder spends or pledges a receipt. A pledge never exceeds its receipt. Each change raises the version by 1, and no receipt grows, changes its holder or is deleted.
 - **The books.** Every grain is covered, its stock is what came in less what went out, and what's outstanding moves exactly with the receipts of that grain and grade. Stock moves only as a new ticket says, or by shipping as much as comes off the receipts.
 - **A caller's share.** Each caller's count of transfers stays equal to the number of receipts that came from their transfers. No change takes that past 100,000, or raises it if it's past already. This is for data whose counts start out right, as a new office's do.
+- **One entry for each change.** A change that alters or issues a receipt adds exactly one entry, about that receipt and by that caller. Any other change can add only openings, by nobody. A new entry has its receipt's version, holder, grain and grade, as the change leaves them.
+- **Entries stay.** None is changed or removed. Their ids run 1, 2, 3 and on, with no gaps, and their times never go back.
+- **The register adds up.** Going through a receipt's entries gives exactly its weight, pledge, lender and version, and only a closed receipt can have none. This is for data whose register starts out right, as a new office's does, and older data's does once it has its openings (below).
 
-These are about each change, so they don't go back over rows that an earlier release saved. A single receipt's or grain's figures are kept right by its type. The other rules, apart from a caller's share, are also checked as each change is made, and a change that broke one would get 500 and save nothing.
+These are about each change, so they don't go back over rows that an earlier release saved. A single receipt's or grain's figures are kept right by its type. The other rules, apart from a caller's share and the register's, are also checked as each change is made, and so is that no entry is changed or removed. A change that broke one would get 500 and save nothing.
 
 ### Of the functions that decide a call
 - **A wet load's weight (P1).** Shrink gives the greatest weight that the formula allows.
@@ -56,25 +63,28 @@ These are about each change, so they don't go back over rows that an earlier rel
 - **What's saved is what was asked.** A load or an adjustment is filed under its own ticket, with the values that it was given. An action saves the weight that it was given, for the lender or new holder that it was given. A transfer or a withdrawal leaves the pledge as it was.
 - **The limits.** The program starts its server with the spec's: 1,000,000 tickets, 1,000,000 receipts, 100,000 transfers by one caller and 10,000 open receipts of one holder.
 - **Older transfers.** For data that has no counts, the ones that are worked out are what its receipts say.
+- **What an entry names.** A load's entry has its ticket, a pledge's or a release's its lender, a transfer's its `to` and its new receipt, and a withdrawal's what was drawn.
+- **Openings.** After any number of batches of openings, older data's register adds up exactly when the check at the start finds none lacking.
 - **Privacy.** A lookup gives a receipt exactly to operators, its holder and its lender. For anyone else, a lookup or an action gets the same `not_found` as for an id that doesn't exist. A page has just the receipts that its caller may see, in order, with none skipped, and has a `next` exactly when they may see more. The two routes that show receipts never succeed without asking, and ask on behalf of the real caller.
+- **Who sees an entry.** A page has only entries that name the real caller as `holder`, `lender` or `to`, unless that's an operator. This rule is checked on every call, and a page that broke it would get 500. Finding the entries is only tested, and that includes the filters, the order, `next` and that none is skipped.
 - **Signing in.** Every route is declared as needing a token.
 - **The check on operators' routes** admits exactly the names that begin with `op-`.
 
 ### Where the proofs stop
-- That each route passes the request's values to those functions and sends their answers, and that the server passes its limits on, is only tested. So is that it counts older transfers before it takes a call, that `GET /tickets` makes the check for an operator, and which refusal a call gets, apart from `not_found` for a hidden receipt and P2's two.
+- That each route passes the request's values to those functions and sends their answers, and that the server passes its limits on, is only tested. So is that it counts older transfers and writes the openings before it takes a call, that an entry's time comes from the clock, that `GET /tickets` makes the check for an operator, and which refusal a call gets, apart from `not_found` for a hidden receipt and P2's two.
 - Most claims are about calls that return, so they don't rule out a panic, which would get 500 and save nothing. P1 to P4 do rule one out.
 - Privacy doesn't cover timing, or the traces that a hidden receipt leaves (above).
 - The proofs take the store and the sign-in library on trust.
 
 ## What's only tested
 - Reading requests, with each field's type and range, writing replies, and the order of refusals.
-- Random sequences of calls from two operators and four other callers, against a plain model that was written from the spec (P5). It compares the replies, the books, tickets and pages, and some runs have small limits on transfers and open receipts.
+- Random sequences of calls from two operators and four other callers, against a plain model that was written from the spec (P5). It compares the replies, the books, tickets, and pages of receipts and of entries, and some runs have small limits on transfers and open receipts.
 - That an outsider is sent the same bytes by every route, in two runs that differ only in someone else's pledge, transfer or load.
 - That no reply depends on the host's name or on the headers that a browser adds, apart from the POST from another site (above).
 - That the rules on every change do refuse a bad one.
-- Calls at the same time (P6), and a kill, a power loss or a failing disk during each kind of change (P7).
-- That a caller's count outlasts a restart, a kill and being dropped from TOKENS, and that older data opens, even if its first start fails.
-- test/built_program.py runs the real program under load, takes a caller and a holder to their limits, kills it and checks its files' modes. slow/full_size.py fills it to a million tickets and receipts, and checks that loads and transfers are as fast for a caller with large counts, which takes several minutes.
+- Calls at the same time (P6), and a kill, a power loss or a failing disk during each kind of change (P7), whose entry is kept or lost with it.
+- That a caller's count outlasts a restart, a kill and being dropped from TOKENS, and that older data opens, with one opening for each open receipt in order, even if its first start fails.
+- test/built_program.py runs the real program under load, takes a caller and a holder to their limits, kills it and checks its files' modes. slow/full_size.py fills it to a million tickets and receipts, and checks that loads and transfers are as fast for a caller with large counts, which takes several minutes. So does slow/long_register.py, which checks the memory and the pages' speed with 3,000,000 entries.
 
 ## The code
-The arithmetic is in src/shrink.stet and src/cover.stet, and the two kinds of row that have rules are in src/ledger.stet and src/receipt.stet. src/office.stet puts them together for each call, src/access.stet says who may see what, and src/state.stet and the `_rule` files have the rules on every change. src/wire.stet, src/fields.stet and the `_routes` files are the HTTP side.
+The arithmetic is in src/shrink.stet and src/cover.stet, and the two kinds of row that have rules are in src/ledger.stet and src/receipt.stet. src/office.stet puts them together for each call, src/register.stet writes the entries of src/entry.stet, src/access.stet says who may see what, and src/state.stet and the `_rule` files have the rules on every change. src/wire.stet, src/fields.stet and the `_routes` files are the HTTP side.
