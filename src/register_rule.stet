@@ -102,6 +102,7 @@ spec fn has_its_entry(before: State, after: State) -> Bool {
     if after.receipts.row(id) != before.receipts.row(id) {
       after.entry_count() == before.entry_count() + 1
         and after.entries.row(after.entry_count()) is some(entry)
+        and entry.event is not :opening(_)
         and (entry.receipt == id or (entry.event is :transfer(sent) and sent.new_receipt == id))
     }
   }
