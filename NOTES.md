@@ -1,7 +1,7 @@
 # Notes
 
 ## Open questions about the spec
-- Should anything stop one caller from filling the disk? Pledging and releasing the same grain writes entries without end, and a full disk refuses every change with 507, loads included. The spec accepts that, so there's no limit, and rule 10 takes room on the disk for granted.
+- Should an operator be able to void a load whose receipt is pledged? The ticket on voids says "any load" and has no refusal for a pledge, but closing that receipt would break rule 2. So it gets 409 `pledged` until the lender releases it all (R25). The cost is that a holder can put off a void by pledging 1 kg, and a pledge to a dropped lender blocks it until that name is put back.
 
 ## Rules that must always hold
 1. The grain that my receipt promises is in the warehouse, at my grade or better.
@@ -17,6 +17,8 @@
 11. The register adds up: going through a receipt's entries gives exactly its present weight, pledge, lender and version, unless it was closed before the register began.
 12. An entry is never changed or removed, and every change to a receipt that I was told is done has its one entry, even after a kill.
 13. Only the operators and the people that an entry names can see it.
+14. Only an operator can void a load, and no load is voided twice.
+15. A void takes off exactly what its load put on, and changes no other receipt.
 
 ## Other rules that a user would notice
 - An id in a path has one spelling, so `/receipts/01` is 404. `after` and `limit` may have leading zeros, but an empty or repeated one is `bad_field`.
@@ -30,4 +32,5 @@
 - The server library's own protections apply. A `stet-owner` header that names another caller gets 412. The library also reads its own optional variables, such as HOSTS and STET_MEMORY.
 - A failure that the spec has no word for keeps its HTTP status, and is `server_error` or `bad_request` unless the library names it. A full disk is 507. After a 500, 503 or 504 the change may have been saved, and it's safe to send it again.
 - The service starts and answers reads on a full disk, unless older data still needs its counts or its openings.
+- Rule 10 takes room on the disk for granted, since entries have no limit.
 - Openings are written in batches, so a large office's don't all have the same `at`.
