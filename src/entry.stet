@@ -10,7 +10,7 @@ pub data Entry {
   holder: Text,
   grain: Grain,
   grade: Grade,
-  kg: Amount,  // the weight credited or asked for, or in an opening the receipt's
+  kg: Amount,  // the weight credited, asked for or voided, or in an opening the receipt's
   event: Event,
 }
 
@@ -22,6 +22,7 @@ pub type Event =
   | transfer(Sent)
   | withdraw(Shipped)
   | opening(Opened)
+  | void(Loaded)
 
 pub data Loaded { ticket: Text }
 pub data Lent { lender: Text }
@@ -32,7 +33,7 @@ pub data Opened { pledged_kg: Weight, lender: Text? }
 pub Opened is Json { writes_null = true }
 pub Event is Json { tag = :member("kind") }
 
-pub type Kind = load | pledge | release | transfer | withdraw | opening
+pub type Kind = load | pledge | release | transfer | withdraw | opening | void
 
 pub fn Entry.kind(self) -> Kind {
   match @event {
@@ -42,6 +43,7 @@ pub fn Entry.kind(self) -> Kind {
     :transfer(_) => :transfer
     :withdraw(_) => :withdraw
     :opening(_) => :opening
+    :void(_) => :void
   }
 }
 
@@ -51,7 +53,7 @@ pub fn Entry.other_party(self) -> Text? {
     :pledge(lent) | :release(lent) => lent.lender
     :transfer(sent) => sent.to
     :opening(opened) => opened.lender
-    :load(_) | :withdraw(_) => none
+    :load(_) | :withdraw(_) | :void(_) => none
   }
 }
 

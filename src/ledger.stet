@@ -24,6 +24,15 @@ pub fn Ledger.receive(edit self, grade: Grade, kg: Amount) {
   @received_kg += kg
 }
 
+// Takes a load off the books, as if it had never been received (R24).
+pub fn Ledger.void(edit self, grade: Grade, kg: Amount) {
+  require kg <= @stock[grade - 1], kg <= @outstanding[grade - 1]
+
+  @stock[grade - 1] -= kg
+  @outstanding[grade - 1] -= kg
+  @received_kg -= kg
+}
+
 // Fails with the refusal, if the adjustment isn't allowed (R6, R7).
 pub fn Ledger.adjust(edit self, change: Adjustment) {
   (verdict, stock) = adjust(@stock, @outstanding, change)

@@ -23,8 +23,8 @@ pub data Limits {
 // `callers` is the names in TOKENS.
 pub data Office { callers: Set<Text>, limits: Limits }
 
-// The routes have checked the operator already, before they read the body. This and `adjust` check
-// again, so that a route that forgets to can't file a ticket.
+// The routes have checked the operator already, before they read the body. This, `adjust` and
+// `void_load` check again, so that a route that forgets to can't file a ticket or void one.
 pub fn Office.take_load(
   self,
   edit state: State,
@@ -98,6 +98,26 @@ pub fn Office.adjust(
   state.edit_ledger(grain, ledger => ledger.adjust(change))
   record = AdjustmentRecord { grain, change: format.Flat(change), operator }
   @file(edit state, id, :adjustment(record))
+}
+
+// Returns the load's receipt as the void leaves it, and its id.
+pub fn Office.void_load(
+  self,
+  edit state: State,
+  operator: Str,
+  now: Moment,
+  ticket: Str,
+  version: Int,
+) -> (Receipt, Int) {
+  check_operator(operator)
+  some(:load(record)) = state.tickets.get(ticket) else fail Refusal.not_found
+  (id, kg) = (record.receipt, record.kg)
+  var receipt = state.receipts.get(id) else panic("a load's receipt is never deleted")
+  receipt.void(version, kg, state.ledger(receipt.grain).stock[receipt.grade - 1])
+  state.receipts.put(id, receipt)
+  state.edit_ledger(receipt.grain, ledger => ledger.void(receipt.grade, kg))
+  register.record(edit state, now, operator, id, kg, :void(Loaded { ticket }))
+  (receipt, id)
 }
 
 // Each action returns the receipt as it leaves it. Its claims say that a receipt that the caller

@@ -1,7 +1,7 @@
 // A warehouse receipt, and the actions on it. Only this module can change one. Each action makes
 // its checks in the order of the spec's list of failures, from line 9 on.
 import server/store
-import ./grain { Amount, Grade, Grain }
+import ./grain { Amount, Grade, Grain, Weight }
 import ./refusal { Refusal }
 
 // What's left of an Amount.
@@ -114,6 +114,16 @@ pub fn Receipt.withdraw(edit self, caller: Str, terms: Terms) {
 
   @check_withdrawal(caller, terms.version, terms.kg)
   @kg -= terms.kg
+  @version += 1
+}
+
+// R25, and the receipt's part of R24. `stock_kg` is what's stored of its grain and grade.
+pub fn Receipt.void(edit self, version: Int, credited_kg: Amount, stock_kg: Weight) {
+  @check_current(version)
+  if @kg != credited_kg { fail Refusal.spent }  // Only a transfer or a withdrawal has lowered it.
+  if stock_kg < credited_kg { fail Refusal.insufficient }
+  if @pledge is not none { fail Refusal.pledged }
+  @kg = 0
   @version += 1
 }
 

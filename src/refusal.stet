@@ -14,6 +14,7 @@ pub table Refusal    | status: u16 {
   zero_weight        | 422
   closed             | 409
   stale_version      | 409
+  spent              | 409
   other_lender       | 409
   insufficient       | 409
   pledged            | 409

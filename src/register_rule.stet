@@ -37,7 +37,11 @@ pub spec fn after_entry(known: Standing?, id: Int, entry: Entry) -> Standing? {
         version,
       }
     }
-    (:transfer(_) | :withdraw(_), some(was)) => Standing { ..was, kg: was.kg - kg, version }
+    (:transfer(_) | :withdraw(_) | :void(_), some(was)) => Standing {
+      ..was,
+      kg: was.kg - kg,
+      version,
+    }
   }
 }
 

@@ -1,5 +1,5 @@
 // The stored data, and the rules that every change to it has to follow.
-part register_rule, stock_rule, transfer_rule
+part register_rule, stock_rule, transfer_rule, void_rule
 
 import server/saved_state { Tx }
 import server/store
@@ -121,6 +121,7 @@ pub State is saved_state.Stored {
   // Ledger and Receipt have the rules about a single row.
   fn rules(before: State, after: State, edit tx: Tx) {
     State { ledgers: _, tickets, receipts, transfers: _, entries } = after
+    void = new_void(before, after)
 
     owed_adds_up = Grain.all.all(grain => {
       (was, now) = (before.ledger(grain).outstanding, after.ledger(grain).outstanding)
@@ -142,9 +143,9 @@ pub State is saved_state.Stored {
     kept_pledges = tx.keeps_rule("only its lender lowers a pledge", pledges_stay)
     proved require kept_pledges
 
-    holders_decide = receipts.all_changes(before.receipts, (_, old_row, new_row) => {
+    holders_decide = receipts.all_changes(before.receipts, (id, old_row, new_row) => {
       (some(was), some(now)) = (old_row, new_row) else return true
-      was.holder == tx.user_id or is_release(was, now)
+      was.holder == tx.user_id or is_release(was, now) or void?.receipt == id
     })
 
     kept_grain = tx.keeps_rule("only its holder spends or pledges a receipt", holders_decide)
@@ -212,8 +213,17 @@ pub State is saved_state.Stored {
       tx.keeps_rule("only an operator files a ticket, in their own name", operators_file)
     proved require kept_operators
 
-    moves_are_recorded = Grain.all.all(grain => stock_follows_tickets(before, after, grain))
-    kept_stock = tx.keeps_rule("stock only moves by a ticket or a withdrawal", moves_are_recorded)
+    operators_void = void is none or tx.user_id.starts_with("op-")
+    kept_voiders = tx.keeps_rule("only an operator voids a load", operators_void)
+    proved require kept_voiders
+
+    voids_match = if void is some(entry) { undoes_its_load(entry, before, after) } else { true }
+    kept_voids = tx.keeps_rule("a void closes just its load's whole receipt", voids_match)
+    proved require kept_voids
+
+    moves_are_recorded = Grain.all.all(grain => stock_follows_tickets(before, after, void, grain))
+    kept_stock =
+      tx.keeps_rule("stock only moves by a ticket, a void or a withdrawal", moves_are_recorded)
     proved require kept_stock
 
     entries_stay = entries.all_old_rows(before.entries, _ => false)

@@ -1,6 +1,7 @@
 // Each test breaks a rule on purpose, so that it's noticed if the rule is weakened or removed.
 import format
 import ./cover { Adjustment }
+import ./entry { Loaded }
 import ./receipt { Terms }
 import ./refusal { Refusal }
 import ./register
@@ -35,7 +36,10 @@ fn upgrade_as(edit state: State, operator: Str) {
 
 // Returns the first rule that's broken when `caller` makes this change, or "".
 fn broken_by(caller: Str, change: fn(edit State) fails Refusal) -> Text {
-  before = pledged_state()
+  broken_from(pledged_state(), caller, change)
+}
+
+fn broken_from(before: State, caller: Str, change: fn(edit State) fails Refusal) -> Text {
   var after = copy before, tx = saved_state.fake_tx(caller, Moment.epoch())
   change(edit after)
   saved_state.run_rules(before, after, edit tx)
@@ -270,7 +274,7 @@ test "only an operator files a ticket, in their own name" {
 }
 
 test "stock moves just as its ticket says, and not without one" {
-  rule = "stock only moves by a ticket or a withdrawal"
+  rule = "stock only moves by a ticket, a void or a withdrawal"
   changes = [
     Adjustment { from_grade: none, to_grade: 1, kg: 5 },
     Adjustment { from_grade: none, to_grade: 1, kg: 6 },
@@ -298,7 +302,7 @@ test "stock moves just as its ticket says, and not without one" {
 }
 
 test "a withdrawal ships no more than comes off its receipt, and nothing comes in unrecorded" {
-  rule = "stock only moves by a ticket or a withdrawal"
+  rule = "stock only moves by a ticket, a void or a withdrawal"
   sale = Adjustment { from_grade: 2, to_grade: none, kg: 1 }
   expect rule == broken_by("bob", state => {
     withdraw_as_bob(edit state)
@@ -316,4 +320,132 @@ test "an entry is never changed or removed" {
   rule = "an entry is never changed or removed"
   expect broken_by("op-ann", state => _ = state.entries.update(1, entry => entry.kg = 99)) == rule
   expect broken_by("op-ann", state => state.entries.remove(1)) == rule
+}
+
+// Bob also has the wet load, as ticket T1 and receipt 2, and one just like it as T2 and receipt 3.
+fn loaded_state() -> State {
+  var state = pledged_state()
+  for (ticket, receipt) in [("T1", 2), ("T2", 3)] {
+    state.tickets.insert(ticket, :load(LoadRecord { ..wet_record(), receipt }))
+    state.receipts.insert(receipt, Receipt(:corn, 2, "bob", 5))
+    state.edit_ledger(:corn, ledger => ledger.receive(2, 5))
+  }
+
+  state
+}
+
+// Takes `kg` off a receipt, whoever asks.
+fn lower(edit state: State, id: Int, kg: Amount) {
+  var receipt = state.receipts.get(id) else panic("the state begins with it")
+  receipt.withdraw("bob", Terms { version: receipt.version, kg })
+  state.receipts.put(id, receipt)
+}
+
+fn record_void(edit state: State, ticket: Str, id: Int, kg: Amount) {
+  register.record(edit state, Moment.epoch(), "op-ann", id, kg, :void(Loaded { ticket }))
+}
+
+// Takes `kg` off a receipt and off the books, and calls that a void of this ticket.
+fn void_as_asked(edit state: State, ticket: Str, id: Int, kg: Amount) {
+  lower(edit state, id, kg)
+  state.edit_ledger(:corn, ledger => ledger.void(2, kg))
+  record_void(edit state, ticket, id, kg)
+}
+
+test "only an operator voids a load" {
+  rule = "only an operator voids a load"
+  for (caller, broken) in [
+    ("op-ann", ""),
+    ("op-al", ""),
+    ("bob", rule),
+    ("opal", rule),
+    ("", rule),
+  ] {
+    expect broken_from(loaded_state(), caller, state => void_as_asked(edit state, "T1", 2, 5))
+      == broken
+  }
+}
+
+test "a void is for a load's own receipt, and for all of its weight" {
+  rule = "a void closes just its load's whole receipt"
+  for (ticket, id, kg, broken) in [
+    ("T2", 3, 5, ""),
+    ("T1", 3, 5, rule),
+    ("A1", 3, 5, rule),
+    ("T9", 3, 5, rule),
+    ("T2", 3, 4, rule),
+  ] {
+    expect broken_from(loaded_state(), "op-ann", state => void_as_asked(edit state, ticket, id, kg))
+      == broken
+  }
+
+  // The entry has the load's weight, but the receipt keeps some.
+  expect rule == broken_from(loaded_state(), "op-ann", state => {
+    lower(edit state, 2, 4)
+    state.edit_ledger(:corn, ledger => ledger.void(2, 4))
+    record_void(edit state, "T1", 2, 5)
+  })
+}
+
+test "a load isn't voided twice, or once some of it is spent" {
+  rule = "a void closes just its load's whole receipt"
+  var voided = loaded_state(), spent = loaded_state()
+  void_as_asked(edit voided, "T1", 2, 5)
+  expect broken_from(voided, "op-ann", state => record_void(edit state, "T1", 2, 5)) == rule
+
+  lower(edit spent, 2, 1)
+  _ = spent.edit_ledger(:corn, ledger => ledger.withdraw(2, 1))
+  expect broken_from(spent, "op-ann", state => void_as_asked(edit state, "T1", 2, 4)) == rule
+}
+
+test "a void changes no other receipt, not even one that the operator may change" {
+  var before = loaded_state()
+  before.receipts.put(3, Receipt(:corn, 2, "op-ann", 5))
+  expect "a void closes just its load's whole receipt" == broken_from(before, "op-ann", state => {
+    terms = Terms { version: 1, kg: 1 }
+    _ = state.receipts.update(3, receipt => receipt.pledge_to("op-ann", terms, "cy", parties()))
+    void_as_asked(edit state, "T1", 2, 5)
+  })
+}
+
+test "a void can't end a pledge" {
+  var before = loaded_state()
+  terms = Terms { version: 1, kg: 1 }
+  _ = before.receipts.update(2, receipt => receipt.pledge_to("bob", terms, "cy", parties()))
+  expect "only its lender lowers a pledge" == broken_from(before, "op-ann", state => {
+    var closed = Receipt(:corn, 2, "bob", 5)
+    closed.withdraw("bob", terms)
+    closed.void(2, 4, 4)
+    state.receipts.put(2, closed)
+    state.edit_ledger(:corn, ledger => ledger.void(2, 5))
+    record_void(edit state, "T1", 2, 5)
+  })
+}
+
+test "a void takes from its own grade and from what was received, and nothing else does" {
+  rule = "stock only moves by a ticket, a void or a withdrawal"
+  expect rule == broken_from(loaded_state(), "op-ann", state => {
+    lower(edit state, 2, 5)
+    _ = state.edit_ledger(:corn, ledger => ledger.withdraw(2, 5))
+    record_void(edit state, "T1", 2, 5)
+  })
+
+  // This takes 1 kg of the five from grade 1.
+  var before = loaded_state()
+  upgrade_as(edit before, "op-ann")
+  expect rule == broken_from(before, "op-ann", state => {
+    state.edit_ledger(:corn, ledger => ledger.adjust(Adjustment {
+      from_grade: 1,
+      to_grade: 2,
+      kg: 1,
+    }))
+
+    void_as_asked(edit state, "T1", 2, 5)
+  })
+
+  // This has no entry, so it isn't a void.
+  expect rule == broken_from(loaded_state(), "bob", state => {
+    lower(edit state, 2, 5)
+    state.edit_ledger(:corn, ledger => ledger.void(2, 5))
+  })
 }

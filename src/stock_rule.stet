@@ -1,10 +1,10 @@
-// The rule that ties a grain's books to its tickets (R2, R6, R15). Only `State.rules` uses this, so
-// it shares nothing with the code that moves the stock.
+// The rule that ties a grain's books to its tickets (R2, R6, R15, R24). Only `State.rules` uses
+// this, so it shares nothing with the code that moves the stock.
 part of state
 
 // A withdrawal has no ticket. It takes as much off the receipts as off the stock, so it leaves the
-// warehouse's own grain as it was.
-fn stock_follows_tickets(before: State, after: State, grain: Grain) -> Bool {
+// warehouse's own grain as it was. So does a void, which counts as a load in reverse.
+fn stock_follows_tickets(before: State, after: State, void: Entry?, grain: Grain) -> Bool {
   (was, now) = (before.ledger(grain), after.ledger(grain))
 
   // This is only for speed, since a call leaves at least two of the grains alone.
@@ -13,20 +13,22 @@ fn stock_follows_tickets(before: State, after: State, grain: Grain) -> Bool {
     ticket => movement_of(ticket).grain,
     filed => filed != grain,
   )
-  if has_no_ticket and was == now { return true }
+  if has_no_ticket and void is none and was == now { return true }
 
   received = after.tickets.total_change(before.tickets, ticket => kg_received(ticket, grain))
   bought = after.tickets.total_change(before.tickets, ticket => kg_bought(ticket, grain))
+  voided = if void is some(entry) and entry.grain == grain { entry.kg } else { 0 }
 
   // A withdrawal may take more from a grade than the tickets do, and `bought` fixes how much in
   // all.
   no_grade_gains_more = grades.all(grade => {
     gained = after.tickets.total_change(before.tickets, ticket => kg_gained(ticket, grain, grade))
-    i128(now.stock[grade - 1]) - i128(was.stock[grade - 1]) <= gained
+    i128(now.stock[grade - 1]) - i128(was.stock[grade - 1])
+      <= gained - if void?.grade == grade { voided } else { 0 }
   })
 
   no_grade_gains_more
-    and received == i128(now.received_kg) - i128(was.received_kg)
+    and received - voided == i128(now.received_kg) - i128(was.received_kg)
     and bought == i128(own_kg(now)) - i128(own_kg(was))
 }
 
