@@ -23,11 +23,10 @@ pub fn add_routes(edit router: http.Router<Text>) {
 
 type Version = Int where 1 <= it <= 1_000_000_000_000_000
 
+pub fn read_version(fields: Fields) -> Int { valid(Version.of(fields.integer("version"))) }
+
 fn read_terms(fields: Fields) -> Terms {
-  Terms {
-    version: valid(Version.of(fields.integer("version"))),
-    kg: valid(Amount.of(fields.integer("kg"))),
-  }
+  Terms { version: read_version(fields), kg: valid(Amount.of(fields.integer("kg"))) }
 }
 
 fn pledge(caller: SignedIn<Text>, request: Request, id: Later<Text>, body: http.Body) -> Response {

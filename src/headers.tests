@@ -19,6 +19,8 @@ fn replies_with(headers: [Header]) -> List<Text> {
     ("/receipts/1/release", `,"version":2`),
     ("/receipts/1/transfer", `,"version":3`),
     ("/receipts/1/withdraw", `,"version":4`),
+    ("/loads", `,"ticket":"T2",` + weights),
+    ("/tickets/T2/void", `,"version":1`),
   ]
 
   reads: List<(Text, Text)> = [
@@ -38,7 +40,7 @@ fn replies_with(headers: [Header]) -> List<Text> {
         for method in ["GET", "POST", "DELETE"] {
           reply = caller.call(method, path, "\{{fields}{more}}")
           replies.push("{name} {method} {path}: {reply.status()} {reply.body}")
-          if reply.status() < 300 { successes.add(path) }
+          if reply.status() < 300 { successes.add(path + more) }
         }
       }
     }

@@ -1,6 +1,6 @@
 import server/scenarios { kill, start }
 import ./scene {
-  adjust_corn, client, expect_entries, expect_error, expect_json, pledge, release, transfer,
+  adjust_corn, client, expect_entries, expect_error, expect_json, pledge, release, transfer, void,
   with_server, withdraw,
 }
 
@@ -51,6 +51,7 @@ test "the spec's example" {
       """)
     pass_receipts_on()
     read_the_register()
+    void_a_load()
   })
 }
 
@@ -127,6 +128,35 @@ fn read_the_register() {
   expect_entries("op-ann", "?receipt=4&kind=transfer", none, [to_self, to_bob])
   expect_entries("cy", "?receipt=6", none, [])
   expect_error(client("bob").get("/entries?kind=adjustment"), 400, "bad_field")
+}
+
+// This goes on from there, with a load that's keyed as 63,000 kg gross in place of 36,000.
+fn void_a_load() {
+  fields = """
+    "ticket": "T3", "holder": "cy", "grain": "corn", "grade": 2, "gross_kg": 63000,
+    "tare_kg": 12000, "moisture": 180
+    """
+  expect_json(client("op-ann").post("/loads", "\{{fields}}"), 201, """
+    \{{fields}, "kind": "load", "operator": "op-ann", "net_kg": 51000, "shrink_kg": 1509,
+    "kg": 49491, "receipt": 7}
+    """)
+  expect_error(void("cy", "T3", 1), 403, "forbidden")
+  expect_unpledged(
+    void("op-ann", "T3", 1),
+    `"id": 7, "holder": "cy", "kg": 0, "status": "closed", "version": 2, "parent": null`,
+  )
+
+  start([])
+  expect_error(void("op-ann", "T3", 1), 409, "closed")
+  expect_error(void("op-ann", "T1", 6), 409, "spent")
+  expect_entries("cy", "?kind=void", none, [
+    corn_entry(12, "void", "cy", 7, `"by": "op-ann", "version": 2, "kg": 49491, "ticket": "T3"`),
+  ])
+
+  expect_json(client("bob").get("/stock/corn"), 200, """
+    \{"grain": "corn", "stock": [4934, 0, 4000, 0, 0], "outstanding": [0, 3934, 0, 0, 0],
+    "received_kg": 23934, "shipped_kg": 15000}
+    """)
 }
 
 // An entry for a receipt of grade 2 corn, with these other fields.

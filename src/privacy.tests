@@ -3,7 +3,7 @@
 // spec, so each secret leaves those alone.
 import server/scenarios { Reply }
 import server/two_worlds
-import ./scene { client, load_corn, pledge, release, transfer, with_callers, withdraw }
+import ./scene { client, load_corn, pledge, release, transfer, void, with_callers, withdraw }
 
 with scenarios
 
@@ -32,13 +32,17 @@ fn expect_hidden(first: concurrent fn() -> Reply, second: concurrent fn() -> Rep
       }
     }
 
+    for ticket in ["T1", "T3"] {
+      for version in [1, 2] { _ = void("opal", ticket, version) }
+    }
+
     sale = `{"ticket":"T3","grain":"corn","from_grade":2,"to_grade":null,"kg":1}`
     _ = client("opal").post("/adjustments", sale)
     worlds.also_get([
       "/receipts/2", "/receipts/4", "/receipts?limit=1", "/receipts?limit=2", "/receipts?after=3",
       "/tickets/T3", "/entries?limit=1", "/entries?limit=2", "/entries?receipt=2",
       "/entries?receipt=4", "/entries?kind=load&after=3", "/entries?kind=pledge",
-      "/entries?kind=transfer",
+      "/entries?kind=transfer", "/entries?kind=void",
     ])
   })
 }
@@ -56,4 +60,14 @@ test "an outsider can't tell who was given how much of a receipt, or that it's c
 test "an outsider can't tell whose load came in, or under which ticket" {
   set_time_limit(120s)
   expect_hidden(() => load_corn("T3", "cy", 2, 70), () => load_corn("T4", "dee", 2, 70))
+}
+
+test "an outsider can't tell whose load was voided" {
+  set_time_limit(120s)
+  expect_hidden(() => load_and_void("T3", "cy"), () => load_and_void("T4", "dee"))
+}
+
+fn load_and_void(ticket: Str, holder: Str) -> Reply {
+  _ = load_corn(ticket, holder, 2, 70)
+  void("op-ann", ticket, 1)
 }

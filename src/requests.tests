@@ -8,8 +8,8 @@ with scenarios
 // A field's name, and its value as JSON.
 type Field = (Text, Text)
 
-// Returns each route's path, with a body that's well formed. An action's id is malformed, which is
-// judged after its body.
+// Returns each route's path, with a body that's well formed. An action's id and a void's ticket
+// are malformed, which is judged after the body.
 fn requests() -> List<(Text, List<Field>)> {
   terms: List<Field> = [("version", "1"), ("kg", "1")]
   filed: List<Field> = [("ticket", `"T1"`), ("grain", `"corn"`)]
@@ -17,6 +17,7 @@ fn requests() -> List<(Text, List<Field>)> {
   [
     ("/loads", filed + weights + [("holder", `"bob"`), ("grade", "1")]),
     ("/adjustments", filed + [("from_grade", "null"), ("to_grade", "1"), ("kg", "1")]),
+    ("/tickets/%ff/void", [("version", "1")]),
     ("/receipts/x/pledge", terms + [("lender", `"cy"`)]),
     ("/receipts/x/release", terms),
     ("/receipts/x/transfer", terms + [("to", `"cy"`)]),
@@ -59,7 +60,7 @@ test "every field is required, and is held to its type and range" {
     }
 
     // Nothing else was wrong with those bodies.
-    expect post(path, fields).status() == if path.starts_with("/receipts") { 404 } else { 201 }
+    expect post(path, fields).status() == if path is "/loads" | "/adjustments" { 201 } else { 404 }
   })
 }
 

@@ -59,6 +59,10 @@ pub fn adjust_corn(ticket: Str, from_grade: Int?, to_grade: Int?, kg: Int) -> Re
   client("op-ann").post("/adjustments", body.finish())
 }
 
+pub fn void(caller: Str, ticket: Str, version: Int) -> Reply {
+  client(caller).post("/tickets/{ticket}/void", json.object().put("version", version).finish())
+}
+
 pub fn pledge(caller: Str, id: Int, version: Int, kg: Int, lender: Str) -> Reply {
   body = json.object().put("version", version).put("kg", kg).put("lender", lender)
   client(caller).post("/receipts/{id}/pledge", body.finish())

@@ -2,13 +2,15 @@
 import format
 import json { Json }
 import settings { Given }
-import server/http { Created, Reply, Request, Response, SignedIn }
+import server/http { Created, Later, Reply, Request, Response, SignedIn }
 import server/verbs { Verbs }
 import ./access { check_operator }
+import ./action_routes { read_version }
 import ./cover { Adjustment }
 import ./fields { Fields, valid }
 import ./grain { Amount, Grade, Grain, Moisture }
 import ./office { Office }
+import ./receipt_routes { ReceiptReply }
 import ./refusal { Refusal }
 import ./state { database }
 import ./ticket { GrossKg, Load, TareKg, Ticket, TicketId }
@@ -18,6 +20,7 @@ pub fn add_routes(edit router: http.Router<Text>) {
   router.write("POST /loads", add_load)
   router.write("POST /adjustments", add_adjustment)
   router.read("GET /tickets/:ticket", show_ticket)
+  router.write("POST /tickets/:ticket/void", void_load)
 }
 
 // A handler that takes this runs only for an operator (line 4 of the spec's list of failures).
@@ -91,4 +94,19 @@ fn show_ticket(_: Operator, request: Request, ticket: Str) -> TicketReply {
     record = database.read(request, state => state.tickets.get(ticket)) else fail Refusal.not_found
     TicketReply { ticket, record: format.Flat(record) }
   })
+}
+
+// The ticket is read `Later`, because a bad body is refused before a malformed ticket.
+fn void_load(
+  operator: Operator,
+  request: Request,
+  ticket: Later<Text>,
+  body: http.Body,
+) -> Response {
+  version = refusing(() => read_version(Fields(body.bytes, ["version"])))
+  name = ticket.read()
+  database.write(request, operator.by, (state, tx) => refusing(() => {
+    (receipt, id) = Given<Office>.get().void_load(edit state, tx.user_id, tx.now, name, version)
+    http.json_of(200, ReceiptReply(id, receipt))
+  }))
 }
