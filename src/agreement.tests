@@ -5,7 +5,8 @@ import server/scenarios { Reply, kill, start }
 import ./model { Action, Books, Caps, Load, Model, Move, Paper, Verb, callers }
 import ./office { Limits }
 import ./scene {
-  client, expect_entries, expect_error, expect_json, listed, with_callers, with_limited_server,
+  client, expect_entries, expect_error, expect_json, listed, void, with_callers,
+  with_limited_server,
 }
 
 with scenarios
@@ -22,7 +23,8 @@ test "they agree over a long run, which meets every outcome" {
   with_callers(callers, () => {
     expect compare(2027, 500, spec_caps).keys().sorted().join(" ")
       == "bad_field closed duplicate_ticket forbidden "
-        + "insufficient not_found ok other_lender pledged stale_version uncovered unknown_party zero_weight"
+        + "insufficient not_found ok other_lender pledged spent stale_version uncovered "
+        + "unknown_party voided zero_weight"
   })
 }
 
@@ -35,7 +37,7 @@ test "they agree when callers run into their limits" {
   })
 }
 
-// Returns the outcomes that were met.
+// Returns the outcomes that were met, and "voided" if a load was.
 fn compare(seed: u64, calls: Int, caps: Caps) -> Set<Text> {
   var rng = random.new(seed), plain = Model(caps), outcomes = Set<Text>()
   var query_rng = random.new(~seed)
@@ -48,7 +50,7 @@ fn compare(seed: u64, calls: Int, caps: Caps) -> Set<Text> {
       pick(edit rng, ["op-ann", "op-al"])
     }
 
-    (reply, outcome) = match rng.below(10) {
+    (reply, outcome) = match rng.below(11) {
       0 | 1 => {
         load = random_load(edit rng, ticket, grain)
         (client(sender).post("/loads", json.encode(load)), plain.load(sender, load))
@@ -57,6 +59,10 @@ fn compare(seed: u64, calls: Int, caps: Caps) -> Set<Text> {
         (from_grade, to_grade) = (random_grade(edit rng), random_grade(edit rng))
         move = Move { ticket, grain, from_grade, to_grade, kg: 1 + rng.below(8) }
         (client(sender).post("/adjustments", json.encode(move)), plain.adjust(sender, move))
+      }
+      4 => {
+        (voided, version) = random_void(edit rng, plain, step)
+        (void(sender, voided, version), plain.void(sender, voided, version))
       }
       else => {
         action = random_action(edit rng, plain.papers)
@@ -81,6 +87,7 @@ fn compare(seed: u64, calls: Int, caps: Caps) -> Set<Text> {
 
   expect_entries("op-al", "?limit=500", none, plain.register.map(line => json.encode(line)))
 
+  if plain.register.any(line => line.kind == "void") { outcomes.add("voided") }
   outcomes
 }
 
@@ -133,7 +140,7 @@ fn expect_same_entries(plain: Model, viewer: Str, edit rng: Rng) {
   expect_entries(viewer, query, next, lines.first_items(limit).map(line => json.encode(line)))
 }
 
-const kinds: List<Text> = ["load", "pledge", "release", "transfer", "withdraw", "opening"]
+const kinds: List<Text> = ["load", "pledge", "release", "transfer", "withdraw", "opening", "void"]
 
 fn send(action: Action) -> Reply {
   body = json.object()
@@ -167,6 +174,15 @@ fn random_load(edit rng: Rng, ticket: Str, grain: Str) -> Load {
     tare_kg,
     moisture: rng.below(401),
   }
+}
+
+// Returns a ticket and a version, which are usually a recent load's and its receipt's.
+fn random_void(edit rng: Rng, plain: Model, step: Int) -> (Text, Int) {
+  loads = plain.register.filter(line => line.kind == "load")
+  if loads.is_empty() or rng.below(6) == 0 { return ("T{rng.below(step + 1)}", 1 + rng.below(3)) }
+  load = pick(edit rng, loads.last_items(4))
+  version = if rng.below(6) > 0 { plain.papers[load.receipt - 1].version } else { 1 + rng.below(3) }
+  (load.ticket else panic("a load has a ticket"), version)
 }
 
 // Each part is usually right, so that most actions get past the early refusals.

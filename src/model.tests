@@ -35,8 +35,8 @@ pub type Verb = pledge | release | transfer | withdraw
 // `party` is a pledge's lender, or a transfer's `to`.
 pub data Action { caller: Text, verb: Verb, id: Int, version: Int, kg: Int, party: Text }
 
-// Grain that arrived at a grade, or left it if `kg` is negative.
-data Flow { grain: Text, grade: Int, kg: Int, crosses_gate: Bool }
+// Grain that arrived at a grade, or left it if `kg` is negative. Only a load's has a `ticket`.
+data Flow { grain: Text, grade: Int, kg: Int, crosses_gate: Bool, ticket: Text? = none }
 
 // An entry in the register, without its `at`. A field that's none is left out of its JSON.
 pub data Line is Json {
@@ -135,7 +135,14 @@ pub fn Model.load(edit self, caller: Str, load: Load) -> Text {
   while kg * (1000 - base) > net * (1000 - load.moisture) { kg -= 1 }
   if kg == 0 { return "zero_weight" }
 
-  @flows.push(Flow { grain: load.grain, grade: load.grade, kg, crosses_gate: true })
+  @flows.push(Flow {
+    grain: load.grain,
+    grade: load.grade,
+    kg,
+    crosses_gate: true,
+    ticket: load.ticket,
+  })
+
   @papers.push(Paper {
     id: @papers.size + 1,
     grain: load.grain,
@@ -178,6 +185,29 @@ pub fn Model.adjust(edit self, caller: Str, move: Move) -> Text {
   @flows = tried.flows
   more = json.object().put("kind", "adjustment").put("operator", caller)
   @file(ticket, json.encode(move), more.finish())
+  "ok"
+}
+
+// A void goes by the register, and strikes out the load's flow as if it had never come.
+pub fn Model.void(edit self, caller: Str, ticket: Str, version: Int) -> Text {
+  if not caller.starts_with("op-") { return "forbidden" }
+  load = @register.first_where(line => line.kind == "load" and line.ticket == ticket)
+    else return "not_found"
+  var paper = copy @papers[load.receipt - 1]
+  if paper.status == "closed" { return "closed" }
+  if version != paper.version { return "stale_version" }
+  if @register.any(line => line.receipt == paper.id and line.kind is "transfer" | "withdraw") {
+    return "spent"
+  }
+
+  if @books(load.grain).stock[load.grade - 1] < load.kg { return "insufficient" }
+  if paper.pledged_kg > 0 { return "pledged" }
+
+  paper = Paper { ..paper, kg: 0, status: "closed", version: version + 1 }
+  @register.push(Line { ..@next_line("void", caller, paper, load.kg), ticket })
+  @flows.retain(flow => flow.ticket != ticket)
+  @reply = json.encode(paper)
+  @papers[paper.id - 1] = paper
   "ok"
 }
 
