@@ -6,7 +6,7 @@ import server/scenarios { Reply, power_loss, start }
 import ./office { Limits }
 import ./scene {
   adjust_corn, client, entry_ids, listed, load_corn, pledge, release, timeless_entries, transfer,
-  with_limited_server, with_server, withdraw,
+  void, with_limited_server, with_server, withdraw,
 }
 
 with scenarios
@@ -35,6 +35,39 @@ test "of several actions with the same version, one succeeds" {
       field => receipt.int_at(field) == winner.int_at(field)
     )
     expect entry_ids("bob") == ([1, 2, 3], "null")
+  })
+}
+
+test "of two voids and the holder's action at once, one succeeds" {
+  action = each(Change.pledge, Change.transfer, Change.withdraw)
+  with_server(() => {
+    _ = load_corn("T1", "bob", 1, 100)
+    replies = simulate(only: [], () => tasks.map_index(3, at => match (at, action) {
+      (1, :pledge) => pledge("bob", 1, 1, 10, "cy")
+      (1, :transfer) => transfer("bob", 1, 1, 10, "cy")
+      (1, _) => withdraw("bob", 1, 1, 10)
+      else => void("op-ann", "T1", 1)
+    }))
+
+    if replies[1].status() == 200 {
+      expect outcomes(replies) == ["ok", "stale_version", "stale_version"]
+      expect corn("received_kg") == "100"
+    } else {
+      expect outcomes(replies) == ["closed", "closed", "ok"]
+      expect (corn("received_kg"), corn("stock")) == ("0", "[0,0,0,0,0]")
+    }
+
+    expect entry_ids("bob") == ([1, 2], "null")
+  })
+}
+
+test "two voids at once can't both take the last of a grade" {
+  with_server(() => {
+    for at in 0..2 { _ = load_corn("T{at}", "bob", 2, 100) }
+    _ = adjust_corn("A1", 2, 1, 1)
+    replies = simulate(only: [], () => tasks.map_index(2, at => void("op-ann", "T{at}", 1)))
+    expect outcomes(replies) == ["insufficient", "ok"]
+    expect corn("stock") == "[1,99,0,0,0]"
   })
 }
 
@@ -84,7 +117,7 @@ fn everything() -> List<Text> {
     + [timeless_entries("op-ann"), timeless_entries("bob", "?receipt=1")]
 }
 
-type Change = load | adjust | pledge | release | transfer | withdraw
+type Change = load | adjust | pledge | release | transfer | withdraw | void
 
 fn make(change: Change) -> Reply {
   match change {
@@ -94,12 +127,14 @@ fn make(change: Change) -> Reply {
     :release => release("cy", 1, 2, 7)
     :transfer => transfer("bob", 1, 2, 7, "dee")
     :withdraw => withdraw("bob", 1, 2, 7)
+    :void => void("op-ann", "T3", 1)
   }
 }
 
 fn set_up() {
   expect load_corn("T1", "bob", 2, 100).status() == 201
   expect pledge("bob", 1, 1, 50, "cy").status() == 200
+  expect load_corn("T3", "cy", 2, 7).status() == 201
 }
 
 test "whatever fails, an answered change is kept, and any other is kept whole or not at all" {

@@ -1,5 +1,6 @@
 // Starts the server on data that earlier releases saved. It has no register, and the first
 // release's has no counts of transfers either.
+import format
 import server/rules
 import server/saved_state { Tx }
 import server/scenarios { kill, power_loss, run_command, set_disk_fault, start }
@@ -10,9 +11,9 @@ import ./office { Limits }
 import ./receipt { Receipt, Terms }
 import ./scene {
   client, entry_ids, expect_entries, expect_error, load_corn, release, tokens_setting, transfer,
-  with_server, withdraw,
+  void, with_server, withdraw,
 }
-import ./ticket { Ticket }
+import ./ticket { Load, LoadRecord, Ticket }
 
 with scenarios
 
@@ -43,12 +44,25 @@ CountedState is saved_state.Stored {
   fn rules(_before: CountedState, _after: CountedState, edit _tx: Tx) {}
 }
 
+fn old_load(holder: Str, receipt: Int) -> Ticket {
+  load = Load { holder, grain: :corn, grade: 1, gross_kg: 100, tare_kg: 0, moisture: 0 }
+  :load(LoadRecord {
+    load: format.Flat(load),
+    operator: "op-al",
+    net_kg: 100,
+    shrink_kg: 0,
+    kg: 100,
+    receipt,
+  })
+}
+
 // Receipts 1, 2 and 3 are Bob's, Cy's and Dee's. Bob has made four transfers, Cy two and Dee none.
 fn add_old_rows(edit state: OldState) {
   parties: Set<Text> = Set.of(["bob", "cy", "dee"])
   var ledger = Ledger()
   for at, holder in ["bob", "cy", "dee"] {
     state.receipts.insert(at + 1, Receipt(:corn, 1, holder, 100))
+    state.tickets.insert("T-{holder}", old_load(holder, at + 1))
     ledger.receive(1, 100)
   }
 
@@ -210,6 +224,20 @@ test "each open receipt gets one opening, as it stood, whichever release saved i
 
     // Cy holds receipt 2, and was the lender on receipt 6.
     expect entry_ids("cy").0 == [2, 4, 8]
+  })
+}
+
+test "a load from before the register can be voided, unless it was spent back then" {
+  with_old_data(() => {
+    start([])
+    expect_error(void("op-ann", "T-cy", 2), 409, "spent")
+    expect void("op-ann", "T-dee", 1).text_at("status") == "closed"
+    expect client("bob").get("/stock/corn").int_at("received_kg") == 200
+
+    kill()
+    start([])
+    expect_entries("op-ann", "?kind=opening", none, openings())
+    expect entry_ids("dee", "?receipt=3").0 == [3, 8]
   })
 }
 
