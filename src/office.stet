@@ -109,6 +109,28 @@ pub fn Office.void_load(
   ticket: Str,
   version: Int,
 ) -> (Receipt, Int) {
+  claim if (old state).tickets.row(ticket) is some(:load(record))
+      and (old state).receipts.row(record.receipt) is some(was) {
+    succeeds
+      == (operator.starts_with("op-")
+        and version == was.version
+        and was.kg == record.kg
+        and (old state).ledger(was.grain).stock[was.grade - 1] >= record.kg
+        and was.pledge is none)
+  } else {
+    fails
+  }
+
+  // It voids the load that it was given. The rules on every change then settle the books.
+  claim if succeeds {
+    last_event(state) is some(:void(voided))
+      and voided.ticket == ticket
+      and state.tickets.row(ticket) is some(:load(record))
+      and result.1 == record.receipt
+      and state.receipts.row(result.1) == result.0
+      and result.0.kg == 0
+  }
+
   check_operator(operator)
   some(:load(record)) = state.tickets.get(ticket) else fail Refusal.not_found
   (id, kg) = (record.receipt, record.kg)

@@ -243,6 +243,11 @@ pub State is saved_state.Stored {
       proved require invents_no_entry(before, after, tx.user_id)
       proved require if before.has_entries_in_order() { after.has_entries_in_order() }
       proved require if before.register_adds_up() { after.register_adds_up() }
+
+      proved require if before.voids_once() { after.voids_once() }
+      proved require if before.has_every_load() {
+        after.has_every_load() and voids_are_exact(before, after, tx.user_id)
+      }
     }
   }
 }
