@@ -72,6 +72,10 @@ def full_of_loads(server):
     assert bank.post(last + "/release", version=2, kg=5)[0] == 200
     assert holder.post(last + "/withdraw", version=3, kg=200_000)[1]["status"] == "closed"
 
+    assert timed("a void", lambda: ann.post(f"/tickets/{ticket(0)}/void", version=1))[1]["status"] == "closed"
+    assert ann.get("/stock/corn")["received_kg"] == 200_000 * (MILLION - 1)
+    assert [entry["ticket"] for entry in ann.entries("&kind=void")] == [ticket(0)]
+
 
 def full_of_adjustments(server):
     fill(server, send_adjustment)

@@ -16,7 +16,7 @@ from harness import Client, Server, at_once
 MILLION = 1_000_000
 WORKERS = 100
 NAMES = ["op-ann", "bob", "cy", "bank", "outsider"]
-KINDS = ["load", "pledge", "release", "transfer", "withdraw", "opening"]
+KINDS = ["load", "pledge", "release", "transfer", "withdraw", "opening", "void"]
 
 
 def write_share(worker):

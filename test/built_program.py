@@ -1,6 +1,6 @@
 #!/usr/bin/env python3
-"""Runs the built program: its largest body, a holder's limit, a caller's limit, a race, a kill under
-load, and its files' modes."""
+"""Runs the built program: its largest body, a holder's limit, a caller's limit, two races, a kill
+under load, and its files' modes."""
 import json
 import os
 import pathlib
@@ -87,6 +87,19 @@ def race():
     assert [entry["version"] for entry in bobs[0].entries()] == list(range(1, 52))
 
 
+def void_race(server):
+    anns = [Client("op-ann") for _ in range(16)]
+    assert all(anns[0].load(f"T{at}", "bob", 1000 + at)[0] == 201 for at in range(51))
+    for ticket in range(1, 51):
+        statuses = at_once(16, lambda at: anns[at].post(f"/tickets/T{ticket}/void", version=1)[0])
+        assert sorted(statuses) == [200] + [409] * 15, statuses
+    server.kill()
+    server.start()
+    bob, left = Client("bob"), [0, 1000, 0, 0, 0]
+    assert bob.get("/stock/corn") == dict(grain="corn", stock=left, outstanding=left, received_kg=1000, shipped_kg=0)
+    assert [entry["kg"] for entry in bob.entries("&kind=void")] == list(range(1001, 1051))
+
+
 def kill_under_load(server):
     answered, enough = [], threading.Event()
 
@@ -133,6 +146,6 @@ for check in [largest_body, holder_limit, race]:
     with Server(NAMES):
         check()
 
-for check in [transfer_limit, kill_under_load, private_files]:
+for check in [transfer_limit, void_race, kill_under_load, private_files]:
     with Server(NAMES) as running:
         check(running)
