@@ -408,11 +408,17 @@ test "a void changes no other receipt, not even one that the operator may change
   })
 }
 
-test "a void can't end a pledge" {
+test "a void can't end a pledge, even one to the operator" {
+  (lender, rule) = each(
+    ("cy", "only its lender lowers a pledge"),
+    ("op-ann", "a void closes just its load's whole receipt"),
+  )
   var before = loaded_state()
   terms = Terms { version: 1, kg: 1 }
-  _ = before.receipts.update(2, receipt => receipt.pledge_to("bob", terms, "cy", parties()))
-  expect "only its lender lowers a pledge" == broken_from(before, "op-ann", state => {
+  _ = before.receipts.update(2, receipt => receipt.pledge_to("bob", terms, lender, Set.of([
+    lender,
+  ])))
+  expect rule == broken_from(before, "op-ann", state => {
     var closed = Receipt(:corn, 2, "bob", 5)
     closed.withdraw("bob", terms)
     closed.void(2, 4, 4)

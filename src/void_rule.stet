@@ -11,14 +11,16 @@ fn new_void(before: State, after: State) -> Entry? {
   if entry.event is :void(_) { entry } else { none }
 }
 
-// The void is for its load's own receipt and weight, and closes a receipt that still had all of it.
-// No receipt grows, so that can happen only once.
+// The void is for its load's own receipt and weight, and closes a receipt that still had all of it,
+// free. No receipt grows, so that can happen only once.
 fn undoes_its_load(entry: Entry, before: State, after: State) -> Bool {
   :void(voided) = entry.event else return false
   some(:load(record)) = before.tickets.get(voided.ticket) else return false
   entry.receipt == record.receipt
     and entry.kg == record.kg
-    and before.receipts.get(record.receipt)?.kg == record.kg
+    and before.receipts.get(record.receipt) is some(was)
+    and was.kg == record.kg
+    and was.pledge is none
     and after.receipts.get(record.receipt)?.kg == 0
     and after.receipts.all_changes(before.receipts, (id, _, _) => id == record.receipt)
 }
