@@ -14,17 +14,19 @@ It listens on 127.0.0.1 alone, so callers on other machines need a proxy. It ans
     curl 127.0.0.1:8080/receipts/1/withdraw -H 'authorization: Bearer [REDACTED]' \
       --json '{"version":1,"kg":5000}'
 
+If a load was keyed wrong, an operator voids it with `POST /tickets/T1/void` and its receipt's `{"version":…}`, and keys it again under a new ticket. That's refused once any of it has been transferred or withdrawn, if its own grade hasn't the stock, and **while any of it is pledged**, so the lender has to release it first.
+
 **Never give a name to someone else.** Whoever has a name in TOKENS gets its receipts, and can release what's pledged to it. If you drop a lender's name, the pledges to it stay until you put it back.
 
-The register is kept on disk and the rest of the data in memory, and each change is synced to disk before it's answered. A million tickets and pledged receipts, with 3,000,000 entries, took at most 530 MB of memory, 4 s to start and 13 ms for the slowest page of entries. Give it 1 GB, and say so with STET_MEMORY=1G or a container's limit, since the register's caches are sized by that.
+The register is kept on disk and the rest of the data in memory, and each change is synced to disk before it's answered. A million tickets and pledged receipts, with 3,000,000 entries, took at most 530 MB of memory, 8 s to start and 13 ms for the slowest page of entries. Give it 1 GB, and say so with STET_MEMORY=1G or a container's limit, since the register's caches are sized by that.
 
-**An entry takes about 75 bytes of disk, and a transfer's about 160,** with names of up to 20 characters. Allow three times that, as the files are rewritten from time to time. The store also holds up to 350 MB in reserve, and that full office took 730 MB in all.
+**An entry takes about 75 bytes of disk, and a transfer's about 160,** with names of up to 20 characters. Allow three times that, as the files are rewritten from time to time. The store also holds up to 350 MB in reserve, and that full office took 730 to 880 MB in all.
 
 **Callers could fill the disk.** Entries have no limit, and a holder and a lender can pledge and release the same grain without end. On a full disk every change gets 507, loads included, so watch the free space.
 
 Stop the service cleanly before you copy, move or restore DATA. If the folder is replaced while it runs, it goes on writing to the old one. If its journal is cut short after a kill, it starts with what's left, and at most logs a line. Once it has data, set DATA_THERE=1, so that a mistyped DATA can't start an empty office.
 
-The first start on data from an earlier release writes an `opening` entry for each open receipt, which took 21 s for a million. It also counts the transfers, if that release didn't. It needs room on the disk, and if it's stopped, the next start finishes the work. Earlier releases refuse the data afterwards, so back it up first if you may go back.
+The first start on data from before the register writes an `opening` entry for each open receipt, which took 21 s for a million. It also counts the transfers, if that release didn't. It needs room on the disk, and if it's stopped, the next start finishes the work. Earlier releases refuse the data afterwards, so back it up first if you may go back. A release from before voids also refuses data that has one.
 
 ## Limits
 A call that a limit refuses gets 409 `limit_reached`.
@@ -35,7 +37,7 @@ A call that a limit refuses gets 409 `limit_reached`.
 Ten callers together could still fill the office, and nothing empties one that's full. A holder who has been sent 10,000 receipts must close some before being sent more.
 
 ## What callers should know
-- **A hidden receipt leaves traces.** Ids show how many receipts there are, `GET /stock` shows each load's and withdrawal's weight to someone who watches it, and a transfer's `limit_reached` can show that `to` has 10,000 or more open receipts.
+- **A hidden receipt leaves traces.** Ids show how many receipts there are, `GET /stock` shows each load's, void's and withdrawal's weight to someone who watches it, and a transfer's `limit_reached` can show that `to` has 10,000 or more open receipts.
 - **From a page on another site, send `content-type: application/json`, or no cookie.** Such a page's POST that has a cookie, and is sent as plain text or a form, gets 401 even with a valid token.
 - **Two refusals come before 401.** A path of over 4,096 bytes gets 414, and a public address that keeps sending wrong tokens of under 16 bytes gets 429.
 
@@ -45,25 +47,26 @@ No route can save a change that breaks one of these, and that includes routes ad
 - **Operators.** Only a caller whose name begins with `op-` files a ticket, and the ticket names that caller. No ticket is changed or deleted.
 - **Loads.** A load's ticket has the net, shrink and credited weights of R1, at its grain's base moisture. Its holder gets a new receipt for the credited weight, of that grain and grade.
 - **New receipts.** Each comes from one new load's ticket, or from a parent of the same grain and grade that loses just that weight. It starts at version 1, with no pledge. Ids run 1, 2, 3 and on, with no gaps.
-- **Changes to receipts.** Only its lender lowers a pledge, and they can't pass it to anyone else. Only its holder spends or pledges a receipt. A pledge never exceeds its receipt. Each change raises the version by 1, and no receipt grows, changes its holder or is deleted.
-- **The books.** Every grain is covered, its stock is what came in less what went out, and what's outstanding moves exactly with the receipts of that grain and grade. Stock moves only as a new ticket says, or by shipping as much as comes off the receipts.
+- **Changes to receipts.** Only its lender lowers a pledge, and they can't pass it to anyone else. Only its holder spends or pledges a receipt, apart from a void. A pledge never exceeds its receipt. Each change raises the version by 1, and no receipt grows, changes its holder or is deleted.
+- **Voids.** Only an operator voids a load, and only while its receipt has all of the load's weight and no pledge. A void closes that receipt, and changes no other. It takes exactly the credited weight off the stock and the outstanding weight of the load's grain and grade, and off `received_kg`, and changes no other figure in the books. No two entries void the same ticket. This is for data in which each load has its receipt and voided ones are closed, as in a new office.
+- **The books.** Every grain is covered, its stock is what came in less what went out, and what's outstanding moves exactly with the receipts of that grain and grade. Stock moves only as a new ticket or a void says, or by shipping as much as comes off the receipts.
 - **A caller's share.** Each caller's count of transfers stays equal to the number of receipts that came from their transfers. No change takes that past 100,000, or raises it if it's past already. This is for data whose counts start out right, as a new office's do.
 - **One entry for each change.** A change that alters or issues a receipt adds exactly one entry, about that receipt and by that caller. Any other change can add only openings, by nobody. A new entry has its receipt's version, holder, grain and grade, as the change leaves them.
 - **Entries stay.** None is changed or removed. Their ids run 1, 2, 3 and on, with no gaps, and their times never go back.
 - **The register adds up.** Going through a receipt's entries gives exactly its weight, pledge, lender and version, and only a closed receipt can have none. This is for data whose register starts out right, as a new office's does, and older data's does once it has its openings (below).
 
-These are about each change, so they don't go back over rows that an earlier release saved. A single receipt's or grain's figures are kept right by its type. The other rules, apart from a caller's share and the register's, are also checked as each change is made, and so is that no entry is changed or removed. A change that broke one would get 500 and save nothing.
+These are about each change, so they don't go back over rows that an earlier release saved. A single receipt's or grain's figures are kept right by its type. The other rules, apart from a caller's share and the register's, are also checked as each change is made, and so is that no entry is changed or removed. For a void, that check goes by the grain and grade in its entry. A change that broke one would get 500 and save nothing.
 
 ### Of the functions that decide a call
 - **A wet load's weight (P1).** Shrink gives the greatest weight that the formula allows.
 - **Adjustments (P2).** One is allowed exactly when the source holds enough and the grain stays covered, and it moves just the weight asked.
 - **What a withdrawal draws (P3).** It's the weight asked, from stock that's there, of the receipt's grade first and then each better one, and it leaves the grain covered.
 - **Who may act (P4).** A receipt allows a withdrawal exactly when its holder asks, with the current version, for no more than the free weight.
-- **A valid call is accepted.** A load, an adjustment and each of the four actions succeed exactly when the spec's rules and limits allow them. So a valid load is accepted while the office has room for a ticket and a receipt, however many receipts its holder has.
-- **What's saved is what was asked.** A load or an adjustment is filed under its own ticket, with the values that it was given. An action saves the weight that it was given, for the lender or new holder that it was given. A transfer or a withdrawal leaves the pledge as it was.
+- **A valid call is accepted.** A load, an adjustment, a void and each of the four actions succeed exactly when the spec's rules and limits allow them. So a valid load is accepted while the office has room for a ticket and a receipt, however many receipts its holder has.
+- **What's saved is what was asked.** A load or an adjustment is filed under its own ticket, with the values that it was given, and a void is of the ticket that it was given. An action saves the weight that it was given, for the lender or new holder that it was given. A transfer or a withdrawal leaves the pledge as it was.
 - **The limits.** The program starts its server with the spec's: 1,000,000 tickets, 1,000,000 receipts, 100,000 transfers by one caller and 10,000 open receipts of one holder.
 - **Older transfers.** For data that has no counts, the ones that are worked out are what its receipts say.
-- **What an entry names.** A load's entry has its ticket, a pledge's or a release's its lender, a transfer's its `to` and its new receipt, and a withdrawal's what was drawn.
+- **What an entry names.** A load's or a void's entry has its ticket, a pledge's or a release's its lender, a transfer's its `to` and its new receipt, and a withdrawal's what was drawn.
 - **Openings.** After any number of batches of openings, older data's register adds up exactly when the check at the start finds none lacking.
 - **Privacy.** A lookup gives a receipt exactly to operators, its holder and its lender. For anyone else, a lookup or an action gets the same `not_found` as for an id that doesn't exist. A page has just the receipts that its caller may see, in order, with none skipped, and has a `next` exactly when they may see more. The two routes that show receipts never succeed without asking, and ask on behalf of the real caller.
 - **Who sees an entry.** A page has only entries that name the real caller as `holder`, `lender` or `to`, unless that's an operator. This rule is checked on every call, and a page that broke it would get 500. Finding the entries is only tested, and that includes the filters, the order, `next` and that none is skipped.
@@ -79,11 +82,11 @@ These are about each change, so they don't go back over rows that an earlier rel
 ## What's only tested
 - Reading requests, with each field's type and range, writing replies, and the order of refusals.
 - Random sequences of calls from two operators and four other callers, against a plain model that was written from the spec (P5). It compares the replies, the books, tickets, and pages of receipts and of entries, and some runs have small limits on transfers and open receipts.
-- That an outsider is sent the same bytes by every route, in two runs that differ only in someone else's pledge, transfer or load.
+- That an outsider is sent the same bytes by every route, in two runs that differ only in someone else's pledge, transfer, load or void.
 - That no reply depends on the host's name or on the headers that a browser adds, apart from the POST from another site (above).
 - That the rules on every change do refuse a bad one.
 - Calls at the same time (P6), and a kill, a power loss or a failing disk during each kind of change (P7), whose entry is kept or lost with it.
-- That a caller's count outlasts a restart, a kill and being dropped from TOKENS, and that older data opens, with one opening for each open receipt in order, even if its first start fails.
+- That a caller's count outlasts a restart, a kill and being dropped from TOKENS, and that older data opens, with one opening for each open receipt in order, even if its first start fails, and that its loads can be voided.
 - test/built_program.py runs the real program under load, takes a caller and a holder to their limits, kills it and checks its files' modes. slow/full_size.py fills it to a million tickets and receipts, and checks that loads and transfers are as fast for a caller with large counts, which takes several minutes. So does slow/long_register.py, which checks the memory and the pages' speed with 3,000,000 entries.
 
 ## The code
