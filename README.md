@@ -30,7 +30,7 @@ The first start on data from before the register writes an `opening` entry for e
 
 ## Limits
 A call that a limit refuses gets 409 `limit_reached`.
-- **The office** holds 1,000,000 tickets and 1,000,000 receipts, closed ones included. While it has room for one of each, a valid load is accepted.
+- **The office** holds 1,000,000 tickets and 1,000,000 receipts, closed ones included. While it has room for one of each, no limit refuses a valid load.
 - **One caller may make 100,000 transfers in all.** Each successful one counts, even to themselves, and the count never falls. At the limit they can still pledge, release, withdraw, and receive loads and transfers.
 - **A transfer can't raise a holder's open receipts above 10,000.** Receipts from loads count in that number, and loads may take it higher. A holder with 10,000 or more can't be sent one or split one, but can transfer to others, or transfer a whole one to themselves.
 
@@ -48,34 +48,43 @@ No route can save a change that breaks one of these, and that includes routes ad
 - **Loads.** A load's ticket has the net, shrink and credited weights of R1, at its grain's base moisture. Its holder gets a new receipt for the credited weight, of that grain and grade.
 - **New receipts.** Each comes from one new load's ticket, or from a parent of the same grain and grade that loses just that weight. It starts at version 1, with no pledge. Ids run 1, 2, 3 and on, with no gaps.
 - **Changes to receipts.** Only its lender lowers a pledge, and they can't pass it to anyone else. Only its holder spends or pledges a receipt, apart from a void. A pledge never exceeds its receipt. Each change raises the version by 1, and no receipt grows, changes its holder or is deleted.
-- **Voids.** Only an operator voids a load, and only while its receipt has all of the load's weight and no pledge. A void closes that receipt, and changes no other. It takes exactly the credited weight off the stock and the outstanding weight of the load's grain and grade, and off `received_kg`, and changes no other figure in the books. No two entries void the same ticket. This is for data in which each load has its receipt and voided ones are closed, as in a new office.
-- **The books.** Every grain is covered, its stock is what came in less what went out, and what's outstanding moves exactly with the receipts of that grain and grade. Stock moves only as a new ticket or a void says, or by shipping as much as comes off the receipts.
-- **A caller's share.** Each caller's count of transfers stays equal to the number of receipts that came from their transfers. No change takes that past 100,000, or raises it if it's past already. This is for data whose counts start out right, as a new office's do.
+- **Voids.** Only an operator voids a load, and only while its receipt has all of the load's weight and no pledge. A void closes that receipt, and changes no other. It takes exactly the credited weight off the stock and the outstanding weight of the load's grain and grade, and off `received_kg`, and changes no other figure in the books. No load is voided twice.
+- **The books.** There's stock for all the receipts, at their grade or better. A grain's stock is what came in less what went out, and what's outstanding moves exactly with the receipts of that grain and grade. Stock moves only by a load, an adjustment, a void or a withdrawal, and a withdrawal ships just what comes off the receipt.
+- **The limit on transfers.** A caller's count is the number of transfers that they've made. No change takes it past 100,000, or raises it if it's past already.
 - **One entry for each change.** A change that alters or issues a receipt adds exactly one entry, about that receipt and by that caller. Any other change can add only openings, by nobody. A new entry has its receipt's version, holder, grain and grade, as the change leaves them.
 - **Entries stay.** None is changed or removed. Their ids run 1, 2, 3 and on, with no gaps, and their times never go back.
-- **The register adds up.** Going through a receipt's entries gives exactly its weight, pledge, lender and version, and only a closed receipt can have none. This is for data whose register starts out right, as a new office's does, and older data's does once it has its openings (below).
+- **The register adds up.** Going through a receipt's entries gives exactly its weight, pledge, lender and version, and only a closed receipt can have none.
 
-These are about each change, so they don't go back over rows that an earlier release saved. A single receipt's or grain's figures are kept right by its type. The other rules, apart from a caller's share and the register's, are also checked as each change is made, and so is that no entry is changed or removed. For a void, that check goes by the grain and grade in its entry. A change that broke one would get 500 and save nothing.
+The proofs show that each change keeps sound data sound, and that a new office starts out so. They don't go back over what an earlier release saved.
+
+Most of these rules are also checked as each change is made, and a change that failed a check would get 500 and save nothing.
 
 ### Of the functions that decide a call
 - **A wet load's weight (P1).** Shrink gives the greatest weight that the formula allows.
 - **Adjustments (P2).** One is allowed exactly when the source holds enough and the grain stays covered, and it moves just the weight asked.
 - **What a withdrawal draws (P3).** It's the weight asked, from stock that's there, of the receipt's grade first and then each better one, and it leaves the grain covered.
-- **Who may act (P4).** A receipt allows a withdrawal exactly when its holder asks, with the current version, for no more than the free weight.
-- **A valid call is accepted.** A load, an adjustment, a void and each of the four actions succeed exactly when the spec's rules and limits allow them. So a valid load is accepted while the office has room for a ticket and a receipt, however many receipts its holder has.
+- **Who may withdraw (P4).** A receipt allows a withdrawal exactly when its holder asks, with the current version, for no more than the free weight.
+- **The rules refuse no valid call.** A load, an adjustment, a void and each of the four actions pass the office's checks exactly when the spec's rules and limits allow them. So a valid load passes while the office has room for a ticket and a receipt, however many receipts its holder has. Saving it can still fail (below).
 - **What's saved is what was asked.** A load or an adjustment is filed under its own ticket, with the values that it was given, and a void is of the ticket that it was given. An action saves the weight that it was given, for the lender or new holder that it was given. A transfer or a withdrawal leaves the pledge as it was.
 - **The limits.** The program starts its server with the spec's: 1,000,000 tickets, 1,000,000 receipts, 100,000 transfers by one caller and 10,000 open receipts of one holder.
-- **Older transfers.** For data that has no counts, the ones that are worked out are what its receipts say.
+- **Older transfers.** In data from before the limit on transfers, each caller's are counted correctly from the receipts.
 - **What an entry names.** A load's or a void's entry has its ticket, a pledge's or a release's its lender, a transfer's its `to` and its new receipt, and a withdrawal's what was drawn.
-- **Openings.** After any number of batches of openings, older data's register adds up exactly when the check at the start finds none lacking.
+- **Openings.** In data from before the register, once the start finds no more openings to write, the register adds up. That holds even if an earlier start was stopped partway.
 - **Privacy.** A lookup gives a receipt exactly to operators, its holder and its lender. For anyone else, a lookup or an action gets the same `not_found` as for an id that doesn't exist. A page has just the receipts that its caller may see, in order, with none skipped, and has a `next` exactly when they may see more. The two routes that show receipts never succeed without asking, and ask on behalf of the real caller.
 - **Who sees an entry.** A page has only entries that name the real caller as `holder`, `lender` or `to`, unless that's an operator. This rule is checked on every call, and a page that broke it would get 500. Finding the entries is only tested, and that includes the filters, the order, `next` and that none is skipped.
 - **Signing in.** Every route is declared as needing a token.
 - **The check on operators' routes** admits exactly the names that begin with `op-`.
 
 ### Where the proofs stop
-- That each route passes the request's values to those functions and sends their answers, and that the server passes its limits on, is only tested. So is that it counts older transfers and writes the openings before it takes a call, that an entry's time comes from the clock, that `GET /tickets` makes the check for an operator, and which refusal a call gets, apart from `not_found` for a hidden receipt and P2's two.
-- Most claims are about calls that return, so they don't rule out a panic, which would get 500 and save nothing. P1 to P4 do rule one out.
+- **Nothing is proved about memory, disk space or speed.** When memory or the disk runs short, a valid call gets 507, even a load. That has happened within the spec's 1 GB (REVIEWS.md).
+- The code around the proved functions is only tested. That includes:
+  - that a token signs in the caller whom TOKENS names
+  - that each route passes on the request's values and the office's limits, and sends back the answer
+  - that older transfers are counted, and the openings written, before the first call
+  - that `GET /tickets/{ticket}` is for operators only
+  - that an entry's time comes from the clock
+  - which refusal a call gets, apart from `not_found` for a hidden receipt, and an adjustment's `insufficient` and `uncovered`
+- A panic, which would get 500 and save nothing, is ruled out only inside the four functions of P1 to P4.
 - Privacy doesn't cover timing, or the traces that a hidden receipt leaves (above).
 - The proofs take the store and the sign-in library on trust.
 
