@@ -1,5 +1,24 @@
 # Reviews
 
+## 2027-01-07, of b8abcc0
+I found no new bug. The memory bug below is still open, since the code hasn't changed. It didn't appear with short names: a full office with names of up to 6 bytes reached 31,000,000 entries, over two restarts, with no 507. Its memory leveled off, and peaked at 714 MB. The slowest page that I timed there took 11 ms.
+
+### For the owner to decide
+The spec, README.md or NOTES.md allows each of these, but it could hurt a user. I tried all three.
+1. **One change made under a wrong clock misdates every later entry.** I set the clock ten years ahead for one load, and then put it right. Later entries all had that load's `at`, in 2037, even after a restart. R20 asks for this, but the register then gives no true time for ten years, and nothing can mend it.
+2. **A name that's listed twice in TOKENS is one caller, with no warning.** With two `bob:` pairs, each token withdrew from the same receipt. That's handy for changing a token, but a second farmer who's added as `bob` gets the first one's grain. A token that's listed twice does stop the start.
+3. **An upgrade that fails on a full disk can leave neither release able to start.** On data from cd4b2c0, this build stopped with "it can't be saved now: full", and cd4b2c0 then refused the data. Once there was room, this build finished the upgrade and had lost nothing. README.md says to back up first, but not that a failed start can also shut the way back.
+
+### What I tried, with no bug found
+The disk's faults and the clock were simulated, by changing what the built program's system calls returned. I didn't try a real full disk or a power cut.
+- **A full disk,** at several sizes, with 24 writers, kills and restarts. Writes got 507 and saved nothing, reads worked, and no answered change was lost. Writes resumed within a second of there being room, except once, when they still got 507 after 3 s. That didn't recur in 12 more tries.
+- **Failing writes and syncs,** through 20 kills, with three callers sending each ticket and retrying. Every ticket that got 201 or `duplicate_ticket` was there in the end, and no entry that a reader had seen was changed or lost.
+- **The limit on transfers.** 200 connections, two kills and a dropped name left the caller with exactly 100,000. Older data with 998,800 by one caller opened in 3 s, and that caller could pledge and withdraw, but not transfer.
+- **Upgrades and going back.** A full office from 62bb020 with 72-byte names opened in 1 GB. Three earlier releases refused data that they couldn't keep, and left it whole. A journal with no register's folder, or with one from another time, didn't start.
+- **The clock** set back an hour or to 1970, set 200 years ahead, and jumping by hours during writes.
+- **HTTP.** Chunked bodies at the limit, tokens in trailers, pipelining, half-closed connections, requests hidden in a refused body, and a proxy's headers. In a full office, 3,000 stalled readers or 8,000 half-sent requests didn't hold up other callers.
+- **Running it.** SIGTERM, SIGINT and SIGHUP while busy, a log that's stalled, closed or full, 3,000 callers, and names that begin alike.
+
 ## 2027-01-06, of 906477a
 ### Bug: in 1 GB, a large office refuses valid calls, depending on its names and its register's length
 **Input.** Start with STET_MEMORY=1G, as README.md says, with one operator, one lender and 100 holders. Over 100 connections at once, post 1,000,000 loads with 40-character tickets, and have each holder pledge 5 kg of each of their receipts to the lender. Then release and pledge those 5 kg over and over.
