@@ -1,9 +1,10 @@
 #!/usr/bin/env python3
 """Runs the built program: its largest body, a holder's limit, a caller's limit, two races, a kill
-under load, and its files' modes."""
+under load, its files' modes, and a name that's listed twice."""
 import json
 import os
 import pathlib
+import subprocess
 import threading
 
 from harness import Client, Server, at_once
@@ -139,6 +140,25 @@ def private_files(server):
     assert len(modes) > 1 and all(mode & 0o077 == 0 for mode in modes.values()), modes
 
 
+def name_listed_twice(server):
+    """It refuses to start, and leaves DATA as it was, whether or not that exists."""
+    data = pathlib.Path(server.settings["DATA"])
+
+    def files():
+        return {path: (path.stat().st_mtime_ns, path.stat().st_size) for path in [data, *data.rglob("*")]}
+
+    assert Client("op-ann").load("T1", "bob", 19_999)[0] == 201
+    server.kill()
+    before = files()
+    tokens = server.settings["TOKENS"] + ",bob:second-0123456789abcdef"
+    for folder in [data, data / "new"]:
+        settings = dict(server.settings, DATA=str(folder), TOKENS=tokens)
+        ended = subprocess.run([os.environ["PROGRAM"]], env=settings, capture_output=True, timeout=20)
+        said = ended.stdout + ended.stderr
+        assert ended.returncode == 2 and b"bob" in said and b"0123456789abcdef" not in said, ended
+        assert files() == before
+
+
 # The program inherits this, so it has to keep its files private by itself.
 os.umask(0)
 
@@ -146,6 +166,6 @@ for check in [largest_body, holder_limit, race]:
     with Server(NAMES):
         check()
 
-for check in [transfer_limit, void_race, kill_under_load, private_files]:
+for check in [transfer_limit, void_race, kill_under_load, private_files, name_listed_twice]:
     with Server(NAMES) as running:
         check(running)
