@@ -19,6 +19,7 @@
 13. Only the operators and the people that an entry names can see it.
 14. Only an operator can void a load, and no load is voided twice.
 15. A void takes off exactly what its load put on, and changes no other receipt.
+16. Each name has exactly one token.
 
 ## Other rules that a user would notice
 - An id in a path has one spelling, so `/receipts/01` is 404. `after` and `limit` may have leading zeros, but an empty or repeated one is `bad_field`.
@@ -27,7 +28,7 @@
 - An `idempotency-key` header is ignored. A GET route also answers HEAD.
 - No CORS headers are sent, so a page on another site needs a proxy that adds them.
 - If HOSTS is set, a host name that it doesn't list gets 421.
-- PORT is 8080 and DATA is `data` if they aren't set. The service won't start without TOKENS, or if a token is listed twice. It doesn't enforce a token's form, but logs a warning if one is under 16 bytes.
+- PORT is 8080 and DATA is `data` if they aren't set. The service won't start without TOKENS, or if a token is listed twice, and a bad setting or a repeated name exits with 2. TOKENS may also be a JSON object that maps each token to a name, where R27 holds too. The service doesn't enforce a token's form, but logs a warning if one is under 16 bytes.
 - Only the user that runs the service can read or write what it creates in DATA.
 - The server library's own protections apply. A `stet-owner` header that names another caller gets 412. The library also reads its own optional variables, such as HOSTS and STET_MEMORY.
 - A failure that the spec has no word for keeps its HTTP status, and is `server_error` or `bad_request` unless the library names it. A full disk is 507. After a 500, 503 or 504 the change may have been saved, and it's safe to send it again.

@@ -16,7 +16,7 @@ It listens on 127.0.0.1 alone, so callers on other machines need a proxy. It ans
 
 If a load was keyed wrong, an operator voids it with `POST /tickets/T1/void` and its receipt's `{"version":…}`, and keys it again under a new ticket. That's refused once any of it has been transferred or withdrawn, if its own grade hasn't the stock, and **while any of it is pledged**, so the lender has to release it first.
 
-**Never give a name to someone else.** Whoever has a name in TOKENS gets its receipts, and can release what's pledged to it. If you drop a lender's name, the pledges to it stay until you put it back.
+**Never give a name to someone else.** Whoever has a name in TOKENS gets its receipts, and can release what's pledged to it. If you drop a lender's name, the pledges to it stay until you put it back. The service won't start if a name is listed twice, and says which. To change a token, replace it and restart.
 
 The register is kept on disk and the rest of the data in memory, and each change is synced to disk before it's answered. A million tickets and pledged receipts, with 3,000,000 entries, took at most 530 MB of memory, 8 s to start and 13 ms for the slowest page of entries. Give it 1 GB, and say so with STET_MEMORY=1G or a container's limit, since the register's caches are sized by that.
 

@@ -18,6 +18,7 @@ import ./register
 import ./state { database }
 import ./stock_routes
 import ./ticket_routes
+import ./tokens
 import ./wire
 
 const host = "127.0.0.1"
@@ -69,8 +70,8 @@ fn upgrade(openings_per_change: Int) {
 pub fn serve(limits: Limits, openings_per_change: Int = 1000) {
   system.private_file_modes()  // so that this machine's other users can't read what it saves
   port = settings.port("PORT") else 8080
-  tokens = config.tokens_from_env("TOKENS")
-  office = Office { callers: Set.of(tokens.names()), limits }
+  callers = tokens.from_env()
+  office = Office { callers: Set.of(callers.names()), limits }
 
   // The library's check on Host protects what a browser can read without a token. Here every call
   // needs one, so the check would only get ahead of the spec's refusals.
@@ -86,7 +87,7 @@ pub fn serve(limits: Limits, openings_per_change: Int = 1000) {
         host,
         port,
         http_config,
-        request => auth.by_token(request.bearer(), tokens),
+        request => auth.by_token(request.bearer(), callers),
         wire.render_error,
         add_routes,
         store: database.upkeep(),

@@ -51,6 +51,15 @@ test "either each token has its own grain, or it refuses to start and says which
   drawn: [NameIndex],
   form: Form,
 ) {
+  expect_one_token_each(drawn, form)
+}
+
+test "bob and Bob are two names, and a repeat is found anywhere, in any form" {
+  drawn: List<NameIndex> = each([0, 1, 2, 3, 4, 5], [0, 1, 0], [1, 5, 2, 5], [3, 3, 3])
+  expect_one_token_each(drawn, each(Form.all))
+}
+
+fn expect_one_token_each(drawn: [NameIndex], form: Form) {
   var listed: List<(Text, Text)> = [("op-ann", "op-ann-0123456789abcdef")]
   for at, index in drawn.first_items(names.size) {
     listed.push((names[index], "secret-0123456789-{at}"))
