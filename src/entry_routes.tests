@@ -138,3 +138,21 @@ test "an entry has the time in UTC, or the previous entry's if the clock was set
     }
   })
 }
+
+test "one load under a wrong clock misdates no other entry" {
+  with_server(() => {
+    ten_years = 24h * 3653
+    move_clock(ten_years)
+    _ = load_corn("T1", "bob", 2, 100)
+    if each(false, true) { start([]) }
+    move_clock(-ten_years)
+    _ = load_corn("T2", "bob", 2, 100)
+    start([])
+    _ = withdraw("bob", 1, 1, 1)
+
+    page = client("op-ann").get("/entries")
+    for at, year in [2037, 2027, 2027] {
+      expect page.text_at("entries.{at}.at").starts_with("{year}-03-01T09:00:")
+    }
+  })
+}
