@@ -130,6 +130,15 @@ spec fn invents_no_entry(before: State, after: State, caller: Str) -> Bool {
   }
 }
 
+// A new entry's time is never before the clock's second, nor more than an hour after it.
+pub spec fn dates_by_the_clock(before: State, after: State, now: Moment) -> Bool {
+  every id: Int {
+    if before.entries.row(id) is none and after.entries.row(id) is some(entry) {
+      now.round_down(1s) <= entry.at <= now.round_down(1s) + 1h
+    }
+  }
+}
+
 pub proof fn new_register_adds_up() {
   claim State {}.register_adds_up() and State {}.has_entries_in_order()
 }

@@ -241,6 +241,7 @@ pub State is saved_state.Stored {
 
       proved require has_its_entry(before, after)
       proved require invents_no_entry(before, after, tx.user_id)
+      proved require dates_by_the_clock(before, after, tx.now)
       proved require if before.has_entries_in_order() { after.has_entries_in_order() }
       proved require if before.register_adds_up() { after.register_adds_up() }
 
