@@ -20,6 +20,7 @@
 14. Only an operator can void a load, and no load is voided twice.
 15. A void takes off exactly what its load put on, and changes no other receipt.
 16. Each name has exactly one token.
+17. An entry's time is never before the clock's second when it was written, nor more than an hour after it.
 
 ## Other rules that a user would notice
 - An id in a path has one spelling, so `/receipts/01` is 404. `after` and `limit` may have leading zeros, but an empty or repeated one is `bad_field`.

@@ -18,6 +18,8 @@ If a load was keyed wrong, an operator voids it with `POST /tickets/T1/void` and
 
 **Never give a name to someone else.** Whoever has a name in TOKENS gets its receipts, and can release what's pledged to it. If you drop a lender's name, the pledges to it stay until you put it back. The service won't start if a name is listed twice, and says which. To change a token, replace it and restart.
 
+**An entry made under a wrong clock keeps its wrong time.** Once the clock is put right, new entries have the right time again, unless the last one is ahead by an hour or less, in which case they share its time until the clock catches up. So times can go back, and only the ids give the order.
+
 The register is kept on disk and the rest of the data in memory, and each change is synced to disk before it's answered. A million tickets and pledged receipts, with 3,000,000 entries, took at most 530 MB of memory, 8 s to start and 13 ms for the slowest page of entries. Give it 1 GB, and say so with STET_MEMORY=1G or a container's limit, since the register's caches are sized by that.
 
 **An entry takes about 75 bytes of disk, and a transfer's about 160,** with names of up to 20 characters. Allow three times that, as the files are rewritten from time to time. The store also holds up to 350 MB in reserve, and that full office took 730 to 880 MB in all.
@@ -52,7 +54,8 @@ No route can save a change that breaks one of these, and that includes routes ad
 - **The books.** There's stock for all the receipts, at their grade or better. A grain's stock is what came in less what went out, and what's outstanding moves exactly with the receipts of that grain and grade. Stock moves only by a load, an adjustment, a void or a withdrawal, and a withdrawal ships just what comes off the receipt.
 - **The limit on transfers.** A caller's count is the number of transfers that they've made. No change takes it past 100,000, or raises it if it's past already.
 - **One entry for each change.** A change that alters or issues a receipt adds exactly one entry, about that receipt and by that caller. Any other change can add only openings, by nobody. A new entry has its receipt's version, holder, grain and grade, as the change leaves them.
-- **Entries stay.** None is changed or removed. Their ids run 1, 2, 3 and on, with no gaps, and their times never go back.
+- **Entries stay.** None is changed or removed. Their ids run 1, 2, 3 and on, with no gaps.
+- **An entry's time** is never before the second in which its change was made, by the clock, nor more than an hour after it. It's never earlier than the previous entry's, unless by over an hour.
 - **The register adds up.** Going through a receipt's entries gives exactly its weight, pledge, lender and version, and only a closed receipt can have none.
 
 The proofs show that each change keeps sound data sound, and that a new office starts out so. They don't go back over what an earlier release saved.
@@ -82,7 +85,7 @@ Most of these rules are also checked as each change is made, and a change that f
   - that each route passes on the request's values and the office's limits, and sends back the answer
   - that older transfers are counted, and the openings written, before the first call
   - that `GET /tickets/{ticket}` is for operators only
-  - that an entry's time comes from the clock
+  - that an entry's time is exactly the clock's, or else the previous entry's
   - which refusal a call gets, apart from `not_found` for a hidden receipt, and an adjustment's `insufficient` and `uncovered`
 - A panic, which would get 500 and save nothing, is ruled out only inside the four functions of P1 to P4.
 - Privacy doesn't cover timing, or the traces that a hidden receipt leaves (above).

@@ -119,7 +119,7 @@ test "an empty, repeated, malformed or out-of-range parameter is refused" {
   })
 }
 
-test "an entry has the time in UTC, or the previous entry's if the clock was set back" {
+test "an entry has the time in UTC, or the previous entry's if the clock was set back an hour" {
   with_server(() => {
     _ = load_corn("T1", "bob", 2, 100)
     move_clock(2h)

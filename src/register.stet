@@ -1,7 +1,7 @@
 // Writes the register (R19, R20, R22).
 import ./entry { Entry, Event, Opened }
 import ./grain { Amount }
-import ./state { State, after_entry, replay, replay_ignores_later }
+import ./state { State, after_entry, dates_by_the_clock, replay, replay_ignores_later }
 
 // Adds an entry for receipt `id`, which has to be saved first, as the change leaves it.
 pub fn record(
@@ -18,9 +18,8 @@ pub fn record(
 
   receipt = state.receipts.get(id) else panic("the receipt is saved before its entry")
   last = state.entries.size()  // None is ever removed, so the count is the last id.
-  second = now.round_down(1s)
   entry = Entry {
-    at: if state.entries.get(last) is some(previous) { max(second, previous.at) } else { second },
+    at: entry_time(now, state.entries.get(last)?.at),
     by,
     receipt: id,
     version: receipt.version,
@@ -38,6 +37,13 @@ pub fn record(
   } by {
     replay_ignores_later(earlier, state.entries.contents(), other, last)
   }
+}
+
+// R20. A clock that's set back a little keeps the times in order. A larger step means that one of
+// the two times is wrong, and it may be the previous one, so that mustn't be passed on.
+fn entry_time(now: Moment, previous: Moment?) -> Moment {
+  second = now.round_down(1s)
+  if previous is some(at) and 0s < at - second <= 3600s { at } else { second }
 }
 
 // Whether this is data from before the register, with an open receipt that has no entry yet. No
@@ -72,6 +78,7 @@ pub fn add_openings(edit state: State, now: Moment, count: Int) {
     invariant if is_partly_opened(old state) { is_partly_opened(state) }
     invariant if (old state).register_adds_up() { state.register_adds_up() }
     invariant if (old state).has_entries_in_order() { state.has_entries_in_order() }
+    invariant dates_by_the_clock(old state, state, now)
 
     receipt = state.receipts.get(done + 1) else panic("the ids have no gaps")
     if not receipt.is_open() { continue }

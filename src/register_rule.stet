@@ -90,12 +90,12 @@ pub spec fn State.register_adds_up(self) -> Bool {
   every id: Int { @adds_up_for(id) }
 }
 
-// The ids run 1, 2, 3 and on, and the times never go back.
+// The ids run 1, 2, 3 and on, and a time only goes back by over an hour.
 pub spec fn State.has_entries_in_order(self) -> Bool {
   every id: Int {
     (@entries.row(id) is not none) == (1 <= id <= @entry_count())
       and if @entries.row(id) is some(entry) and @entries.row(id - 1) is some(previous) {
-        previous.at <= entry.at
+        previous.at <= entry.at or previous.at - entry.at > 1h
       }
   }
 }
