@@ -1,5 +1,6 @@
 #!/usr/bin/env python3
-"""Gives a full office 3,000,000 entries in 1 GB of memory, and times its pages. It takes minutes.
+"""Gives a full office with 64-byte names 3,000,000 entries in 1 GB of memory, and times its pages.
+It takes a quarter of an hour.
 
 Run it as `PROGRAM=tmp/main PORT=8123 slow/long_register.py`.
 """
@@ -11,25 +12,27 @@ import sys
 import time
 
 sys.path.insert(0, os.path.join(os.path.dirname(os.path.abspath(__file__)), "..", "test"))
-from harness import Client, Server, at_once
+from harness import Client, Server, at_once, long_name
 
 MILLION = 1_000_000
 WORKERS = 100
-NAMES = ["op-ann", "bob", "cy", "bank", "outsider"]
+NAMES = ANN, BOB, CY, BANK, OUTSIDER = [long_name(name) for name in ["op-ann", "bob", "cy", "bank", "outsider"]]
 KINDS = ["load", "pledge", "release", "transfer", "withdraw", "opening", "void"]
 
 
 def write_share(worker):
     """Bob pledges each of his loads, and then his last is pledged and released over and over."""
-    ann, bob = Client("op-ann"), Client("bob")
+    ann, bob = Client(ANN), Client(BOB)
     for number in range(worker, MILLION - 1, WORKERS):
-        path = f"/receipts/{ann.load(f'{number:040}', 'bob', 200_000)[1]['receipt']}"
-        assert bob.post(path + "/pledge", version=1, lender="bank", kg=5)[0] == 200
+        status, record = ann.load(f"{number:040}", BOB, 200_000)
+        assert status == 201, (number, status, record)
+        path = f"/receipts/{record['receipt']}"
+        assert bob.post(path + "/pledge", version=1, lender=BANK, kg=5)[0] == 200
 
-    bank = Client("bank")  # only now, since the server closes a connection that stays idle
+    bank = Client(BANK)  # only now, since the server closes a connection that stays idle
     for version in range(2, 2 + MILLION // WORKERS, 2):
         assert bank.post(path + "/release", version=version, kg=5)[0] == 200
-        assert bob.post(path + "/pledge", version=version + 1, lender="bank", kg=5)[0] == 200
+        assert bob.post(path + "/pledge", version=version + 1, lender=BANK, kg=5)[0] == 200
     return bob.get(path)["id"]
 
 
@@ -54,10 +57,10 @@ def check_pages(busy_receipt):
     def ids(name, filters):
         return [entry["id"] for entry in Client(name).entries(filters)]
 
-    assert ids("cy", "") == ids("op-ann", "&kind=transfer") == [3 * MILLION]
-    assert ids("bob", "&kind=withdraw") == [3 * MILLION - 1]
-    assert ids("bank", "&kind=withdraw") == ids("outsider", "") == []
-    versions = [entry["version"] for entry in Client("bob").entries(f"&receipt={busy_receipt}")]
+    assert ids(CY, "") == ids(ANN, "&kind=transfer") == [3 * MILLION]
+    assert ids(BOB, "&kind=withdraw") == [3 * MILLION - 1]
+    assert ids(BANK, "&kind=withdraw") == ids(OUTSIDER, "") == []
+    versions = [entry["version"] for entry in Client(BOB).entries(f"&receipt={busy_receipt}")]
     assert versions == list(range(1, 10_005))
 
 
@@ -77,17 +80,17 @@ server.settings["STET_MEMORY"] = "1G"
 with server:
     with multiprocessing.get_context("fork").Pool(4) as pool:
         busy = pool.map(write_shares, range(4))[0]
-    assert Client("bob").post(f"/receipts/{busy}/withdraw", version=10_002, kg=1)[0] == 200
-    assert Client("bob").post(f"/receipts/{busy}/transfer", version=10_003, to="cy", kg=1)[1]["new_receipt"] == MILLION
+    assert Client(BOB).post(f"/receipts/{busy}/withdraw", version=10_002, kg=1)[0] == 200
+    assert Client(BOB).post(f"/receipts/{busy}/transfer", version=10_003, to=CY, kg=1)[1]["new_receipt"] == MILLION
     check_pages(busy)
     check_memory(server)
 
     server.kill()
-    print(f"the register: {megabytes(server, '*.table'):.0f} MB, of {megabytes(server, '*'):.0f} MB in all")
+    print(f"the tables: {megabytes(server, '*.table'):.0f} MB, of {megabytes(server, '*'):.0f} MB in all")
     killed = time.monotonic()
     server.start()
     print(f"a start after a kill: {time.monotonic() - killed:.1f} s", flush=True)
     check_pages(busy)
-    every_id = (entry["id"] for entry in Client("op-ann").entries())
+    every_id = (entry["id"] for entry in Client(ANN).entries())
     assert all(found == wanted for found, wanted in itertools.zip_longest(every_id, range(1, 3 * MILLION + 1)))
     check_memory(server)

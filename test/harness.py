@@ -1,4 +1,5 @@
 """Starts the built program, and calls it. PROGRAM is its path, and PORT is a free port."""
+import hashlib
 import json
 import os
 import socket
@@ -11,6 +12,11 @@ PORT = int(os.environ["PORT"])
 
 def token(name):
     return f"{name}-0123456789abcdef"
+
+
+def long_name(start):
+    """A name of 64 bytes, the longest that 1 GB is promised for. Its filling doesn't compress."""
+    return f"{start}-{hashlib.sha256(start.encode()).hexdigest()}"[:64]
 
 
 class Server:
