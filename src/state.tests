@@ -455,3 +455,18 @@ test "a void takes from its own grade and from what was received, and nothing el
     state.edit_ledger(:corn, ledger => ledger.void(2, 5))
   })
 }
+
+fn is_on_disk<K: store.SavedKey, V: Copy + Owned, In: store.Place<V>, By: store.Indexes<K, V>>(
+  _: store.Table<K, V, In, By>,
+) -> Bool {
+  In.is_on_disk
+}
+
+// The pattern has to name every field, so a new one doesn't compile until it's judged here.
+test "no table that grows with the office's tickets, receipts or entries is in memory" {
+  // `ledgers` has a row for each grain, and `transfers` a number for each caller.
+  State { ledgers: _, transfers: _, tickets, receipts, entries } = State {}
+  expect is_on_disk(tickets)
+  expect is_on_disk(receipts)
+  expect is_on_disk(entries)
+}
