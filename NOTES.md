@@ -21,6 +21,7 @@
 15. A void takes off exactly what its load put on, and changes no other receipt.
 16. Each name has exactly one token.
 17. An entry's time is never before the clock's second when it was written, nor more than an hour after it.
+18. With names of up to 64 bytes, 1 GB is enough for every valid call within the limits.
 
 ## Other rules that a user would notice
 - An id in a path has one spelling, so `/receipts/01` is 404. `after` and `limit` may have leading zeros, but an empty or repeated one is `bad_field`.
@@ -33,6 +34,6 @@
 - Only the user that runs the service can read or write what it creates in DATA.
 - The server library's own protections apply. A `stet-owner` header that names another caller gets 412. The library also reads its own optional variables, such as HOSTS and STET_MEMORY.
 - A failure that the spec has no word for keeps its HTTP status, and is `server_error` or `bad_request` unless the library names it. A full disk is 507. After a 500, 503 or 504 the change may have been saved, and it's safe to send it again.
-- The service starts and answers reads on a full disk, unless older data still needs its counts or its openings.
+- The service starts and answers reads on a full disk, unless older data still needs its upgrade.
 - Rule 10 takes room on the disk for granted, since entries have no limit.
 - Openings are written in batches, so a large office's don't all have the same `at`.

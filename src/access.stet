@@ -36,7 +36,7 @@ pub fn visible_receipts(state: State, caller: Str, after: Int, count: Int) -> Li
 
   // One is left out only if the list is full before its turn.
   claim every id: Int {
-    if id > after and shown_to(caller, state, id) is not none {
+    if state.is_listed() and id > after and shown_to(caller, state, id) is not none {
       result.any(row => row.0 == id) or (result.size >= count and result.all(row => row.0 < id))
     }
   }
@@ -45,22 +45,39 @@ pub fn visible_receipts(state: State, caller: Str, after: Int, count: Int) -> Li
     return state.receipts.all().after(after).limit(count).to_list()
   }
 
-  walk = state.receipts.all_with_key(it => it.party, caller).after(after)
+  walk = state.lists.by_party.all().under(caller).after((caller, after))
 
   // Before its limit, the walk has every visible receipt above `after`, and none below.
   spec rows = walk.plan.rows
   prove walk.plan.is_exact
-  prove every id: Int {
-    if rows.get(id) is not none { id > after }
+  prove every key: (Text, Int) {
+    if rows.get(key) is not none { key.0 == caller and key.1 > after }
   }
 
   prove every id: Int {
-    if id > after and shown_to(caller, state, id) is not none { rows.get(id) is not none }
+    if state.is_listed() and id > after and shown_to(caller, state, id) is not none {
+      rows.get((caller, id)) is not none
+    }
   }
 
-  found = walk.limit(count).to_list()
-  prove every (id, _) in found { rows.get(id) is not none }
-  found
+  keys = walk.limit(count).keys()
+  prove every key in keys { key.0 == caller and key.1 > after }
+  prove every at in 1..keys.size { keys[at - 1] < keys[at] }
+  prove every at in 1..keys.size { keys[at - 1].1 < keys[at].1 }
+  prove every key: (Text, Int) {
+    if rows.get(key) is not none {
+      keys.has(key) or (keys.size >= count and keys.all(other => other < key))
+    }
+  }
+
+  keys.map(((_, id)) => (id, listed_receipt(state, caller, id)))
+}
+
+// It's checked, so that who sees a receipt doesn't rest on the lists.
+fn listed_receipt(state: State, caller: Str, id: Int) -> Receipt {
+  claim shown_to(caller, state, id) == result
+
+  visible_receipt(state, caller, id) catch _ { panic("a receipt is only listed under its parties") }
 }
 
 // R8 in the spec's own words: the receipt with this id, if there's one that the caller may see.

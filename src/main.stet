@@ -51,23 +51,30 @@ pub fn main() {
 
 // Adds what data from an earlier release lacks. It looks before each change, because on a full disk
 // the store may refuse even one that saves nothing, and the server has to start there too.
-fn upgrade(openings_per_change: Int) {
-  if database.state().lacks_counts() {
+fn upgrade(rows_per_change: Int) {
+  if store.read_state(database.state(), state => state.lacks_counts()) {
     database.change(rules.no_caller(), (state, tx) => {
       tx.allow_when_full()  // so that older data still opens when memory is short
       state.count_older_transfers()
     })
   }
 
+  while store.read_state(database.state(), state => state.lacks_lists()) {
+    database.change(rules.no_caller(), (state, tx) => {
+      tx.allow_when_full()
+      state.list_older_receipts(rows_per_change)
+    })
+  }
+
   while store.read_state(database.state(), state => register.lacks_openings(state)) {
     database.change(rules.no_caller(), (state, tx) => {
       tx.allow_when_full()
-      register.add_openings(edit state, tx.now, openings_per_change)
+      register.add_openings(edit state, tx.now, rows_per_change)
     })
   }
 }
 
-pub fn serve(limits: Limits, openings_per_change: Int = 1000) {
+pub fn serve(limits: Limits, rows_per_change: Int = 1000) {
   system.private_file_modes()  // so that this machine's other users can't read what it saves
   port = settings.port("PORT") else 8080
   callers = tokens.from_env()
@@ -81,7 +88,7 @@ pub fn serve(limits: Limits, openings_per_change: Int = 1000) {
   http_config.validate(host)
   with saved_state.Store = saved_state_disk.open(database, store_options),
       settings.Given = settings.give(office) {
-    upgrade(openings_per_change)
+    upgrade(rows_per_change)
     cores.each(config.core_count(port), _ => {
       http.serve(
         host,

@@ -136,7 +136,7 @@ pub fn Office.void_load(
   (id, kg) = (record.receipt, record.kg)
   var receipt = state.receipts.get(id) else panic("a load's receipt is never deleted")
   receipt.void(version, kg, state.ledger(receipt.grain).stock[receipt.grade - 1])
-  state.receipts.put(id, receipt)
+  state.put_receipt(id, receipt)
   state.edit_ledger(receipt.grain, ledger => ledger.void(receipt.grade, kg))
   register.record(edit state, now, operator, id, kg, :void(Loaded { ticket }))
   (receipt, id)
@@ -173,7 +173,7 @@ pub fn Office.pledge(
 
   var receipt = visible_receipt(state, caller, id)
   receipt.pledge_to(caller, terms, lender, @callers)
-  state.receipts.put(id, receipt)
+  state.put_receipt(id, receipt)
   register.record(edit state, now, caller, id, terms.kg, :pledge(Lent { lender }))
   receipt
 }
@@ -198,7 +198,7 @@ pub fn Office.release(
 
   var receipt = visible_receipt(state, caller, id)
   receipt.release(caller, terms)
-  state.receipts.put(id, receipt)
+  state.put_receipt(id, receipt)
   register.record(edit state, now, caller, id, terms.kg, :release(Lent { lender: caller }))
   receipt
 }
@@ -214,8 +214,9 @@ pub fn Office.transfer(
   to: Str,
 ) -> (Receipt, Int) {
   claim if shown_to(caller, old state, id) is none { fails Refusal.not_found }
-  claim if (old state).receipts.row(id) is some(was)
-      and (old state).count_open_receipts(to) returns held {
+  claim if (old state).receipts.row(id) is some(was) {
+    held = (old state).lists.open_by_holder.count_in(:under(to))
+
     // Moving a whole receipt to its own holder closes one as it opens another.
     would_hold = if to == caller and terms.kg == was.kg { held } else { held + 1 }
     succeeds
@@ -244,14 +245,15 @@ pub fn Office.transfer(
 
   // The limit on open receipts is only judged here, so that it never turns a load away.
   adds_to_open = to != caller or receipt.is_open()
-  if adds_to_open and state.count_open_receipts(to) >= @limits.open_receipts_per_holder {
+  if adds_to_open
+      and state.lists.open_by_holder.count_under(to) >= @limits.open_receipts_per_holder {
     fail Refusal.limit_reached
   }
 
   made = state.transfers_by(caller)
   if made >= @limits.transfers_per_caller { fail Refusal.limit_reached }
   state.transfers.put(caller, made + 1)
-  state.receipts.put(id, receipt)
+  state.put_receipt(id, receipt)
   new_receipt = @issue(edit state, part)
   register.record(edit state, now, caller, id, terms.kg, :transfer(Sent { to, new_receipt }))
   (receipt, new_receipt)
@@ -288,18 +290,16 @@ pub fn Office.withdraw(
 
   var receipt = visible_receipt(state, caller, id)
   receipt.withdraw(caller, terms)
-  state.receipts.put(id, receipt)
+  state.put_receipt(id, receipt)
   drawn = state.edit_ledger(receipt.grain, ledger => ledger.withdraw(receipt.grade, terms.kg))
   register.record(edit state, now, caller, id, terms.kg, :withdraw(Shipped { drawn }))
   (receipt, drawn)
 }
 
-// Saves a new receipt, and returns its id. None is ever deleted, so the count is the last id (R3).
+// Saves a new receipt, and returns its id.
 fn Office.issue(self, edit state: State, take receipt: Receipt) -> Int {
-  id = state.receipts.size() + 1
-  if id > @limits.receipts { fail Refusal.limit_reached }
-  state.receipts.insert(id, receipt)
-  id
+  if state.receipts.size() >= @limits.receipts { fail Refusal.limit_reached }
+  state.add_receipt(receipt)
 }
 
 // Saves a new ticket, and returns it.
@@ -313,11 +313,11 @@ fn Office.file(self, edit state: State, id: TicketId, take ticket: Ticket) -> Ti
 spec fn Office.may_file(self, state: State, operator: Str, id: Str) -> Bool {
   operator.starts_with("op-")
     and state.tickets.row(id) is none
-    and state.tickets.size() < @limits.tickets
+    and state.tickets.count_in(:all) < @limits.tickets
 }
 
 // Whether the office has room for one more receipt.
-spec fn Office.has_room(self, state: State) -> Bool { state.receipts.size() < @limits.receipts }
+spec fn Office.has_room(self, state: State) -> Bool { state.receipt_count() < @limits.receipts }
 
 // The kind of the latest entry, with its own fields. The rules on every change settle the others.
 spec fn last_event(state: State) -> Event? { state.entries.row(state.entry_count())?.event }

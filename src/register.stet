@@ -100,7 +100,7 @@ fn opened_through(state: State) -> Int {
 
 spec fn last_opened(state: State) -> Int {
   last = state.entries.row(state.entry_count()) else return 0
-  if last.event is :opening(_) { last.receipt } else { state.receipts.size() }
+  if last.event is :opening(_) { last.receipt } else { state.receipt_count() }
 }
 
 // What's true between two batches, so wherever a start is killed.

@@ -6,13 +6,16 @@ import server/store
 import ./entry { Entry }
 import ./grain { Amount, Grade, Grain }
 import ./ledger { Ledger }
+import ./lists { Lists }
 import ./receipt { Receipt }
 import ./ticket { LoadRecord, Ticket }
 
+// Whatever grows with the office is on disk, since a full one with long names wouldn't fit in 1 GB.
 pub type State {
   pub ledgers: store.Table<Text, Ledger> = store.Table(),  // by the grain's name
-  pub tickets: store.Table<Text, Ticket> = store.Table(),
-  pub receipts: store.Table<Int, Receipt, store.InMemory, ReceiptIndexes> = store.Table(),
+  pub tickets: store.Table<Text, Ticket, store.OnDisk> = store.Table(),
+  pub receipts: store.Table<Int, Receipt, store.OnDisk> = store.Table(),
+  pub lists: Lists = Lists(),
   pub transfers: store.Table<Text, Int> = store.Table(),  // how many each caller has made
   pub entries: store.Table<Int, Entry, store.OnDisk, EntryIndexes> = store.Table(),
 }
@@ -20,19 +23,6 @@ pub type State {
 pub State is store.Tables
 
 pub const database = saved_state.Database<State>.new()
-
-pub data ReceiptIndexes {
-  party: store.Index<Text>,        // its holder, and its lender if it has one
-  open_holder: store.Index<Text>,  // its holder, while it's open
-}
-
-ReceiptIndexes is store.Indexes<Int, Receipt> {
-  fn add_keys(edit self, _id: Int, receipt: Receipt) {
-    @party.add(receipt.holder)
-    if receipt.pledge is some(pledge) { @party.add(pledge.lender) }
-    if receipt.is_open() { @open_holder.add(receipt.holder) }
-  }
-}
 
 // There's an index for each way of asking, so that a page never reads an entry only to skip it.
 // Every key ends with the kind's name, and a page of all kinds merges their lists.
@@ -59,19 +49,49 @@ EntryIndexes is store.Indexes<Int, Entry> {
   }
 }
 
-// What counts toward a holder's limit.
-spec fn State.open_receipts(self, holder: Str) -> SpecMap<Int, Receipt> {
-  @receipts.rows_with(it => it.open_holder, holder)
+// Saves a receipt under the next id, and returns that. None is ever deleted, so the count is the
+// last id (R3).
+pub fn State.add_receipt(edit self, take receipt: Receipt) -> Int {
+  claim if (old self).is_listed() { @is_listed() }
+
+  id = @receipts.size() + 1
+  @lists.add(receipt)
+  @receipts.insert(id, receipt)
+  id
 }
 
-pub fn State.count_open_receipts(self, holder: Str) -> Int {
-  claim result == min(@open_receipts(holder).size(), 1 << 50)
-  claim every id: Int {
-    (@open_receipts(holder).get(id) is not none)
-      == (@receipts.row(id) is some(receipt) and receipt.holder == holder and receipt.kg > 0)
+// Saves a change to a receipt.
+pub fn State.put_receipt(edit self, id: Int, take receipt: Receipt) {
+  claim if (old self).is_listed()
+      and (old @receipts).row(id) is some(earlier)
+      and receipt.holder == earlier.holder
+      and receipt.kg <= earlier.kg {
+    @is_listed()
   }
 
-  @receipts.count_by(it => it.open_holder, holder)
+  was = @receipts.get(id) else panic("only a receipt that exists is changed")
+  @lists.update(id, was, receipt)
+  @receipts.put(id, receipt)
+}
+
+// Whether this is data from before the lists. No call may be taken while it is.
+pub fn State.lacks_lists(self) -> Bool {
+  claim if @is_partly_listed() { result == not @is_listed() }
+
+  @lists.last_id < @receipts.size()
+}
+
+// Lists up to `count` more of its receipts, since a full office's are too many for one change.
+pub fn State.list_older_receipts(edit self, count: Int) {
+  require count > 0
+  claim if (old self).is_partly_listed() { @is_partly_listed() }
+
+  for _ in 0..count {
+    invariant if (old self).is_partly_listed() { @is_partly_listed() }
+    invariant if (old self).is_listed() { @is_listed() }
+
+    @lists.add(@receipts.get(@lists.last_id + 1) else return)
+  }
 }
 
 // A caller has no row until their first transfer.
@@ -120,18 +140,11 @@ pub State is saved_state.Stored {
   // These run after every change, and `stet prove` shows that no route can break one. The claims on
   // Ledger and Receipt have the rules about a single row.
   fn rules(before: State, after: State, edit tx: Tx) {
-    State { ledgers: _, tickets, receipts, transfers: _, entries } = after
+    State { ledgers: _, tickets, receipts, lists: _, transfers: _, entries } = after
     void = new_void(before, after)
 
-    owed_adds_up = Grain.all.all(grain => {
-      (was, now) = (before.ledger(grain).outstanding, after.ledger(grain).outstanding)
-      grades.all(grade => {
-        receipts.total_change(before.receipts, receipt => owed_on(receipt, grain, grade))
-          == i128(now[grade - 1]) - i128(was[grade - 1])
-      })
-    })
-
-    kept_totals = tx.keeps_rule("what's outstanding is what the receipts say", owed_adds_up)
+    kept_totals =
+      tx.keeps_rule("what's outstanding is what the receipts say", owed_adds_up(before, after))
     proved require kept_totals
 
     pledges_stay = receipts.all_changes(before.receipts, (_, was, now) => {
@@ -221,7 +234,7 @@ pub State is saved_state.Stored {
     kept_voids = tx.keeps_rule("a void closes just its load's whole receipt", voids_match)
     proved require kept_voids
 
-    moves_are_recorded = Grain.all.all(grain => stock_follows_tickets(before, after, void, grain))
+    moves_are_recorded = stock_follows_tickets(before, after, void)
     kept_stock =
       tx.keeps_rule("stock only moves by a ticket, a void or a withdrawal", moves_are_recorded)
     proved require kept_stock
@@ -232,6 +245,7 @@ pub State is saved_state.Stored {
 
     if not tx.skips_proof {
       proved require if before.has_no_gaps() { after.has_no_gaps() }
+      proved require if before.is_listed() { after.is_listed() }
       proved require if before.has_every_parent() { after.has_every_parent() }
       proved require if before.has_no_gaps()
           and before.has_every_parent()
@@ -253,11 +267,25 @@ pub State is saved_state.Stored {
   }
 }
 
+pub spec fn State.receipt_count(self) -> Int { @receipts.count_in(:all) }
+
 // R3.
 pub spec fn State.has_no_gaps(self) -> Bool {
   every id: Int {
-    (@receipts.row(id) is not none) == (1 <= id <= @receipts.size())
+    (@receipts.row(id) is not none) == (1 <= id <= @receipt_count())
   }
+}
+
+// What's true between two batches, so wherever a first start is killed.
+spec fn State.is_partly_listed(self) -> Bool {
+  @has_no_gaps()
+    and 0 <= @lists.last_id <= @receipt_count()
+    and @lists.match_receipts(@receipts.contents())
+}
+
+// The lists have every receipt, and say just what the receipts do.
+pub spec fn State.is_listed(self) -> Bool {
+  @is_partly_listed() and @lists.last_id == @receipt_count()
 }
 
 spec fn State.has_every_parent(self) -> Bool {
@@ -267,10 +295,30 @@ spec fn State.has_every_parent(self) -> Bool {
 }
 
 pub proof fn new_state_has_no_gaps() { claim State {}.has_no_gaps() }
+pub proof fn new_state_is_listed() { claim State {}.is_listed() }
 pub proof fn new_state_has_every_parent() { claim State {}.has_every_parent() }
 pub proof fn new_state_has_right_counts() { claim State {}.has_right_counts() }
 
+pub proof fn older_data_is_partly_listed(state: State) {
+  require state.has_no_gaps() and identical(state.lists, Lists())
+  claim state.is_partly_listed()
+}
+
 const grades: [Grade; 5] = [1, 2, 3, 4, 5]
+
+// This and the rule on stock use `for`, since a proof can't follow `all` into a read of the disk.
+fn owed_adds_up(before: State, after: State) -> Bool {
+  for grain in Grain.all {
+    (was, now) = (before.ledger(grain).outstanding, after.ledger(grain).outstanding)
+    for grade in grades {
+      added =
+        after.receipts.total_change(before.receipts, receipt => owed_on(receipt, grain, grade))
+      if added != i128(now[grade - 1]) - i128(was[grade - 1]) { return false }
+    }
+  }
+
+  true
+}
 
 fn owed_on(receipt: Receipt, grain: Grain, grade: Grade) -> Int {
   if receipt.grain == grain and receipt.grade == grade { receipt.kg } else { 0 }

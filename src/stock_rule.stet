@@ -2,9 +2,17 @@
 // this, so it shares nothing with the code that moves the stock.
 part of state
 
+fn stock_follows_tickets(before: State, after: State, void: Entry?) -> Bool {
+  for grain in Grain.all {
+    if not grain_follows_tickets(before, after, void, grain) { return false }
+  }
+
+  true
+}
+
 // A withdrawal has no ticket. It takes as much off the receipts as off the stock, so it leaves the
 // warehouse's own grain as it was. So does a void, which counts as a load in reverse.
-fn stock_follows_tickets(before: State, after: State, void: Entry?, grain: Grain) -> Bool {
+fn grain_follows_tickets(before: State, after: State, void: Entry?, grain: Grain) -> Bool {
   (was, now) = (before.ledger(grain), after.ledger(grain))
 
   // This is only for speed, since a call leaves at least two of the grains alone.
@@ -21,14 +29,13 @@ fn stock_follows_tickets(before: State, after: State, void: Entry?, grain: Grain
 
   // A withdrawal may take more from a grade than the tickets do, and `bought` fixes how much in
   // all.
-  no_grade_gains_more = grades.all(grade => {
+  for grade in grades {
     gained = after.tickets.total_change(before.tickets, ticket => kg_gained(ticket, grain, grade))
-    i128(now.stock[grade - 1]) - i128(was.stock[grade - 1])
-      <= gained - if void?.grade == grade { voided } else { 0 }
-  })
+    most = gained - if void?.grade == grade { voided } else { 0 }
+    if i128(now.stock[grade - 1]) - i128(was.stock[grade - 1]) > most { return false }
+  }
 
-  no_grade_gains_more
-    and received - voided == i128(now.received_kg) - i128(was.received_kg)
+  received - voided == i128(now.received_kg) - i128(was.received_kg)
     and bought == i128(own_kg(now)) - i128(own_kg(was))
 }
 

@@ -5,7 +5,7 @@ part of state
 // Who made this receipt, if it came from a transfer. Only a holder transfers, and a receipt never
 // changes its holder.
 spec fn State.sender_of(self, id: Int) -> Text? {
-  parent = @receipts.row(id)?.parent else return none
+  parent = @receipts.contents().get(id)?.parent else return none
   @receipts.row(parent)?.holder
 }
 
@@ -18,7 +18,7 @@ spec fn State.sent_through(self, caller: Str, last: Int) -> Int {
   @sent_through(caller, last - 1) + if @sender_of(last) == caller { 1 } else { 0 }
 }
 
-spec fn State.sent_by(self, caller: Str) -> Int { @sent_through(caller, @receipts.size()) }
+spec fn State.sent_by(self, caller: Str) -> Int { @sent_through(caller, @receipt_count()) }
 
 // The counts that the limit is judged by are what the receipts say.
 spec fn State.has_right_counts(self) -> Bool {

@@ -3,7 +3,7 @@
 import format
 import server/rules
 import server/saved_state { Tx }
-import server/scenarios { kill, power_loss, run_command, set_disk_fault, start }
+import server/scenarios { kill, power_loss, run_command, set_disk_fault, start, wait }
 import server/store
 import ./ledger { Ledger }
 import ./main
@@ -108,11 +108,11 @@ fn save_counts() -> u8 {
 }
 
 // The scene starts the server itself, which then allows each caller three transfers, and needs
-// three changes for the seven openings.
+// three changes to list the nine receipts, and three for the seven openings.
 fn with_old_data(scene: fn()) {
   scenarios.run(
     () => {
-      main.serve(Limits { transfers_per_caller: 3 }, openings_per_change: 3) catch _ {
+      main.serve(Limits { transfers_per_caller: 3 }, rows_per_change: 3) catch _ {
         return 1  // as `main` exits
       }
 
@@ -128,6 +128,12 @@ fn with_old_data(scene: fn()) {
       scene()
     },
   )
+}
+
+// In these scenes `start` returns after 50 ms, and an upgrade's changes take longer than that.
+fn start_up(settings: [Text]) {
+  start(settings)
+  wait(1s)
 }
 
 // Transfers from this receipt until that's refused, and returns how many transfers were made.
@@ -168,9 +174,9 @@ fn openings() -> List<Text> {
 
 test "older transfers count, once, and a caller who's past the limit can do all else" {
   with_old_data(() => {
-    for _ in 0..each(1, 2) { start([]) }
+    for _ in 0..each(1, 2) { start_up([]) }
     expect everyones_transfers_left() == [0, 1, 3]
-    start([])
+    start_up([])
     expect everyones_transfers_left() == [0, 0, 0]
     expect withdraw("bob", 1, 4, 70).status() == 200
     expect load_corn("T1", "bob", 1, 10).int_at("receipt") == 14
@@ -179,9 +185,9 @@ test "older transfers count, once, and a caller who's past the limit can do all 
 
 test "they count for a name that isn't in TOKENS at the first start" {
   with_old_data(() => {
-    start([tokens_setting(["op-ann", "dee"])])
+    start_up([tokens_setting(["op-ann", "dee"])])
     expect transfer("dee", 3, 1, 1, "dee").status() == 200
-    start([tokens_setting(["op-ann", "bob", "cy", "dee"])])
+    start_up([tokens_setting(["op-ann", "bob", "cy", "dee"])])
     expect everyones_transfers_left() == [0, 1, 2]
   })
 }
@@ -189,9 +195,9 @@ test "they count for a name that isn't in TOKENS at the first start" {
 test "whatever fails during the first start, they're counted once, and each opening is written once" {
   set_time_limit(300s)
   with_old_data(() => {
-    simulate(() => start([]))
+    simulate(() => start_up([]))
     power_loss()
-    start([])
+    start_up([])
     expect_entries("op-ann", "", none, openings())
     expect everyones_transfers_left() == [0, 1, 3]
   })
@@ -199,10 +205,10 @@ test "whatever fails during the first start, they're counted once, and each open
 
 test "once they're counted, it starts on a full disk" {
   with_old_data(() => {
-    start([])
+    start_up([])
     kill()
     set_disk_fault(:full)
-    start([])
+    start_up([])
     expect client("bob").get("/receipts/1").int_at("kg") == 70
     expect_entries("op-ann", "", none, openings())
   })
@@ -211,14 +217,14 @@ test "once they're counted, it starts on a full disk" {
 test "each open receipt gets one opening, as it stood, whichever release saved it" {
   with_old_data(() => {
     if each(false, true) { expect run_command("", program: "counting").exit_code == 0 }
-    for _ in 0..each(1, 2) { start([]) }
+    for _ in 0..each(1, 2) { start_up([]) }
     expect_entries("op-ann", "", none, openings())
 
     expect release("cy", 6, 2, 4).status() == 200
     expect transfer("dee", 9, 1, 1, "bob").int_at("new_receipt") == 10
     expect load_corn("T1", "bob", 1, 10).status() == 201
     kill()
-    start([])
+    start_up([])
     expect_entries("op-ann", "?kind=opening", none, openings())
     expect entry_ids("op-ann", "?after=7").0 == [8, 9, 10]
 
@@ -229,13 +235,13 @@ test "each open receipt gets one opening, as it stood, whichever release saved i
 
 test "a load from before the register can be voided, unless it was spent back then" {
   with_old_data(() => {
-    start([])
+    start_up([])
     expect_error(void("op-ann", "T-cy", 2), 409, "spent")
     expect void("op-ann", "T-dee", 1).text_at("status") == "closed"
     expect client("bob").get("/stock/corn").int_at("received_kg") == 200
 
     kill()
-    start([])
+    start_up([])
     expect_entries("op-ann", "?kind=opening", none, openings())
     expect entry_ids("dee", "?receipt=3").0 == [3, 8]
   })
