@@ -1,18 +1,22 @@
-// Starts the server on data that earlier releases saved. It has no register, and the first
-// release's has no counts of transfers either.
+// Starts the server on data that earlier releases saved. They all kept tickets and receipts in
+// memory. The first two had no register, and the first had no counts of transfers either.
 import format
+import settings
 import server/rules
 import server/saved_state { Tx }
+import server/saved_state_disk
 import server/scenarios { kill, power_loss, run_command, set_disk_fault, start, wait }
 import server/store
+import ./entry { Entry, Opened }
 import ./ledger { Ledger }
-import ./main
+import ./main as office_main
 import ./office { Limits }
 import ./receipt { Receipt, Terms }
 import ./scene {
-  client, entry_ids, expect_entries, expect_error, load_corn, release, tokens_setting, transfer,
-  void, with_server, withdraw,
+  client, entry_ids, expect_entries, expect_error, listed, load_corn, release, tokens_setting,
+  transfer, void, with_server, withdraw,
 }
+import ./state { EntryIndexes }
 import ./ticket { Load, LoadRecord, Ticket }
 
 with scenarios
@@ -42,6 +46,21 @@ CountedState is store.Tables
 
 CountedState is saved_state.Stored {
   fn rules(_before: CountedState, _after: CountedState, edit _tx: Tx) {}
+}
+
+// The third and fourth releases'.
+type RegisterState {
+  ledgers: store.Table<Text, Ledger> = store.Table(),
+  tickets: store.Table<Text, Ticket> = store.Table(),
+  receipts: store.Table<Int, Receipt> = store.Table(),
+  transfers: store.Table<Text, Int> = store.Table(),
+  entries: store.Table<Int, Entry, store.OnDisk, EntryIndexes> = store.Table(),
+}
+
+RegisterState is store.Tables
+
+RegisterState is saved_state.Stored {
+  fn rules(_before: RegisterState, _after: RegisterState, edit _tx: Tx) {}
 }
 
 fn old_load(holder: Str, receipt: Int) -> Ticket {
@@ -107,22 +126,65 @@ fn save_counts() -> u8 {
   0
 }
 
-// The scene starts the server itself, which then allows each caller three transfers, and needs
-// three changes to list the nine receipts, and three for the seven openings.
+// Writes the openings under a clock that's ten years ahead.
+fn save_register() -> u8 {
+  database = saved_state.Database<RegisterState>.new()
+  with saved_state.Store = saved_state_disk.open(database) {
+    database.change(rules.no_caller(), (state, tx) => {
+      for (id, receipt) in state.receipts.all().to_list() {
+        if not receipt.is_open() { continue }
+        state.entries.insert(state.entries.size() + 1, Entry {
+          at: tx.now.round_down(1s) + 24h * 3653,
+          by: none,
+          receipt: id,
+          version: receipt.version,
+          holder: receipt.holder,
+          grain: receipt.grain,
+          grade: receipt.grade,
+          kg: receipt.kg,
+          event: :opening(Opened {
+            pledged_kg: receipt.pledged_kg(),
+            lender: receipt.pledge?.lender,
+          }),
+        })
+      }
+    })
+  }
+
+  0
+}
+
+fn run_release(name: Str) -> u8 {
+  match name {
+    "old" => save_old_data()
+    "counting" => save_counts()
+    else => save_register()
+  }
+}
+
+// Has the releases after the first, up to this one, open the data in turn.
+fn upgrade_to(release: Int) {
+  for program in ["counting", "register"].first_items(release - 1) {
+    expect run_command("", program: program).exit_code == 0
+  }
+}
+
+// It allows each caller three transfers, and needs three changes to list the nine receipts, and
+// three for the seven openings. A closure won't do, since only a function of this name gets a new
+// copy of the library's own state at each start, as a real process does.
+fn main() {
+  open_receipts_per_holder = settings.int("OPEN_RECEIPTS", 0, 10_000) else 10_000
+  limits = Limits { transfers_per_caller: 3, open_receipts_per_holder }
+  office_main.serve(limits, rows_per_change: 3)
+}
+
+// The scene starts the server itself.
 fn with_old_data(scene: fn()) {
   scenarios.run(
-    () => {
-      main.serve(Limits { transfers_per_caller: 3 }, rows_per_change: 3) catch _ {
-        return 1  // as `main` exits
-      }
-
-      0
-    },
+    main,
     autostart: false,
     settings: [tokens_setting(["op-ann", "bob", "cy", "dee"])],
-    other_programs: name => (if name == "old" { save_old_data() } else { save_counts() }) catch _ {
-      1
-    },
+    other_programs: name => run_release(name) catch _ { 1 },
     () => {
       expect run_command("", program: "old").exit_code == 0
       scene()
@@ -172,6 +234,45 @@ fn openings() -> List<Text> {
     """)
 }
 
+fn expect_old_rows() {
+  expect listed("op-ann").0 == [1, 2, 3, 4, 5, 6, 7, 8, 9]
+  expect listed("bob").0 == [1, 4, 7]
+  expect listed("cy").0 == [2, 5, 6]
+  expect listed("dee").0 == [3, 6, 8, 9]
+  for at, holder in ["bob", "cy", "dee"] {
+    expect client("op-ann").get("/tickets/T-{holder}").int_at("receipt") == at + 1
+  }
+}
+
+test "older receipts are on their parties' pages, and the open ones count toward the limit" {
+  with_old_data(() => {
+    upgrade_to(each(1, 2, 3))
+    for _ in 0..each(1, 2) { start_up(["OPEN_RECEIPTS=4"]) }
+    expect_old_rows()
+    expect_error(load_corn("T-bob", "bob", 1, 10), 409, "duplicate_ticket")
+
+    // Dee has four open receipts. Bob has two, and one that's closed.
+    expect_error(transfer("cy", 2, 2, 1, "dee"), 409, "limit_reached")
+    expect [1, 2, 3].map(version => transfer("dee", 3, version, 1, "bob").status())
+      == [200, 200, 409]
+    expect release("cy", 6, 2, 4).status() == 200
+    expect listed("cy").0 == [2, 5]
+    expect listed("bob").0 == [1, 4, 7, 10, 11]
+  })
+}
+
+test "a register that's already misdated keeps its times, and goes on with today's" {
+  with_old_data(() => {
+    upgrade_to(3)
+    start_up([])
+    expect load_corn("T1", "bob", 1, 10).status() == 201
+    page = client("op-ann").get("/entries")
+    expect List.filled_by(8, at => page.text_at("entries.{at}.at").starts_with("2037-03-01"))
+      == [true, true, true, true, true, true, true, false]
+    expect page.text_at("entries.7.at").starts_with("2027-03-01")
+  })
+}
+
 test "older transfers count, once, and a caller who's past the limit can do all else" {
   with_old_data(() => {
     for _ in 0..each(1, 2) { start_up([]) }
@@ -192,12 +293,14 @@ test "they count for a name that isn't in TOKENS at the first start" {
   })
 }
 
-test "whatever fails during the first start, they're counted once, and each opening is written once" {
+test "whatever fails during the first start, no row is lost, and each count and opening is made once" {
   set_time_limit(300s)
   with_old_data(() => {
+    upgrade_to(each(1, 3))
     simulate(() => start_up([]))
     power_loss()
     start_up([])
+    expect_old_rows()
     expect_entries("op-ann", "", none, openings())
     expect everyones_transfers_left() == [0, 1, 3]
   })
@@ -216,7 +319,7 @@ test "once they're counted, it starts on a full disk" {
 
 test "each open receipt gets one opening, as it stood, whichever release saved it" {
   with_old_data(() => {
-    if each(false, true) { expect run_command("", program: "counting").exit_code == 0 }
+    upgrade_to(each(1, 2, 3))
     for _ in 0..each(1, 2) { start_up([]) }
     expect_entries("op-ann", "", none, openings())
 
