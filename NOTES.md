@@ -1,7 +1,7 @@
 # Notes
 
 ## Open questions about the spec
-- Should an operator be able to void a load whose receipt is pledged? The ticket on voids says "any load" and has no refusal for a pledge, but closing that receipt would break rule 2. So it gets 409 `pledged` until the lender releases it all (R25). The cost is that a holder can put off a void by pledging 1 kg, and a pledge to a dropped lender blocks it until that name is put back.
+None.
 
 ## Rules that must always hold
 1. The grain that my receipt promises is in the warehouse, at my grade or better.

@@ -52,6 +52,7 @@ test "the spec's example" {
     pass_receipts_on()
     read_the_register()
     void_a_load()
+    void_a_pledged_load()
   })
 }
 
@@ -157,6 +158,42 @@ fn void_a_load() {
     \{"grain": "corn", "stock": [4934, 0, 4000, 0, 0], "outstanding": [0, 3934, 0, 0, 0],
     "received_kg": 23934, "shipped_kg": 15000}
     """)
+}
+
+// This goes on from there, with a load that can't be voided until its lender releases it.
+fn void_a_pledged_load() {
+  fields = """
+    "ticket": "T4", "holder": "bob", "grain": "wheat", "grade": 1, "gross_kg": 36000,
+    "tare_kg": 12000, "moisture": 150
+    """
+  record = """
+    \{{fields}, "kind": "load", "operator": "op-ann", "net_kg": 24000, "shrink_kg": 417,
+    "kg": 23583, "receipt": 8}
+    """
+  expect_json(client("op-ann").post("/loads", "\{{fields}}"), 201, record)
+
+  wheat = `"grain": "wheat", "grade": 1, "holder": "bob"`
+  expect_json(pledge("bob", 8, 1, 1, "cy"), 200, """
+    \{"id": 8, {wheat}, "kg": 23583, "pledged_kg": 1, "lender": "cy", "status": "open",
+    "parent": null, "version": 2}
+    """)
+
+  start([])
+  expect_error(void("op-ann", "T4", 2), 409, "pledged")
+  unpledged = "\"id\": 8, {wheat}, " + `"pledged_kg": 0, "lender": null, "parent": null`
+  expect_json(release("cy", 8, 2, 1), 200, """
+    \{{unpledged}, "kg": 23583, "status": "open", "version": 3}
+    """)
+  expect_json(void("op-ann", "T4", 3), 200, """
+    \{{unpledged}, "kg": 0, "status": "closed", "version": 4}
+    """)
+  expect_json(client("op-ann").get("/tickets/T4"), 200, record)
+
+  loan = wheat + `, "receipt": 8, "kg": 1, "lender": "cy"}`
+  expect_entries("cy", "?receipt=8", none, [
+    `{"id": 14, "kind": "pledge", "by": "bob", "version": 2, ` + loan,
+    `{"id": 15, "kind": "release", "by": "cy", "version": 3, ` + loan,
+  ])
 }
 
 // An entry for a receipt of grade 2 corn, with these other fields.
