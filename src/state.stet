@@ -33,7 +33,7 @@ pub data EntryIndexes {
   party_receipt: store.Index<(Text, Int, Text)>,
 }
 
-pub EntryIndexes is store.Indexes<Int, Entry> {
+EntryIndexes is store.Indexes<Int, Entry> {
   fn add_keys(edit self, _id: Int, entry: Entry) {
     var parties: List<Text> = [entry.holder], receipts: List<Int> = [entry.receipt]
     if entry.other_party() is some(other) { parties.push_unique(other) }

@@ -16,7 +16,6 @@ import ./scene {
   client, entry_ids, expect_entries, expect_error, listed, load_corn, release, tokens_setting,
   transfer, void, with_server, withdraw,
 }
-import ./state { EntryIndexes }
 import ./ticket { Load, LoadRecord, Ticket }
 
 with scenarios
@@ -48,13 +47,13 @@ CountedState is saved_state.Stored {
   fn rules(_before: CountedState, _after: CountedState, edit _tx: Tx) {}
 }
 
-// The third and fourth releases'.
+// The third and fourth releases', but for the entries' indexes, which the next start builds.
 type RegisterState {
   ledgers: store.Table<Text, Ledger> = store.Table(),
   tickets: store.Table<Text, Ticket> = store.Table(),
   receipts: store.Table<Int, Receipt> = store.Table(),
   transfers: store.Table<Text, Int> = store.Table(),
-  entries: store.Table<Int, Entry, store.OnDisk, EntryIndexes> = store.Table(),
+  entries: store.Table<Int, Entry, store.OnDisk> = store.Table(),
 }
 
 RegisterState is store.Tables
