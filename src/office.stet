@@ -293,6 +293,7 @@ pub fn Office.withdraw(
   state.put_receipt(id, receipt)
   drawn = state.edit_ledger(receipt.grain, ledger => ledger.withdraw(receipt.grade, terms.kg))
   register.record(edit state, now, caller, id, terms.kg, :withdraw(Shipped { drawn }))
+  prove identical(state.receipts.row(id), some(receipt))
   (receipt, drawn)
 }
 
