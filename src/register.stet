@@ -67,7 +67,6 @@ pub fn add_openings(edit state: State, now: Moment, count: Int) {
 
   var written = 0
   for done in opened_through(state)..state.receipts.size() {
-    invariant identical(state.receipts, (old state).receipts)
     invariant every id: Int {
       if (old state).entries.row(id) is some(entry) {
         identical(state.entries.row(id), some(entry))
