@@ -26,9 +26,11 @@ The register is kept on disk and the rest of the data in memory, and each change
 
 **Callers could fill the disk.** Entries have no limit, and a holder and a lender can pledge and release the same grain without end. On a full disk every change gets 507, loads included, so watch the free space.
 
-Stop the service cleanly before you copy, move or restore DATA. If the folder is replaced while it runs, it goes on writing to the old one. If its journal is cut short after a kill, it starts with what's left, and at most logs a line. Once it has data, set DATA_THERE=1, so that a mistyped DATA can't start an empty office.
+Stop the service cleanly before you copy, move or restore DATA. If the folder is replaced while it runs, changes get 503, apart from any in the first 10 ms or so, which are answered but saved in the old folder. If its journal is cut short after a kill, it starts with what's left, and at most logs a line. Once it has data, set DATA_THERE=1, so that a mistyped DATA can't start an empty office.
 
-The first start on data from before the register writes an `opening` entry for each open receipt, which took 21 s for a million. It also counts the transfers, if that release didn't. It needs room on the disk, and if it's stopped, the next start finishes the work. Earlier releases refuse the data afterwards, so back it up first if you may go back. A release from before voids also refuses data that has one.
+The first start on data from before the register writes an `opening` entry for each open receipt, which took 21 s for a million. It also counts the transfers, if that release didn't. It needs room on the disk, and if it's stopped, the next start finishes the work.
+
+**Back up DATA before an upgrade, since even one that fails can shut the way back.** Earlier releases refuse the data afterwards, and may do so after a first start that failed, as on a nearly full disk. Then make room and start the new release again, which finishes the upgrade, or else restore the backup.
 
 ## Limits
 A call that a limit refuses gets 409 `limit_reached`.
