@@ -34,6 +34,7 @@ None.
 - Only the user that runs the service can read or write what it creates in DATA.
 - The server library's own protections apply. A `stet-owner` header that names another caller gets 412. The library also reads its own optional variables, such as HOSTS and STET_MEMORY.
 - A failure that the spec has no word for keeps its HTTP status, and is `server_error` or `bad_request` unless the library names it. A full disk is 507. After a 500, 503 or 504 the change may have been saved, and it's safe to send it again.
+- Tickets, receipts and entries are read from the disk, so a read can get 503 if it's slow, or 500 if a file is damaged.
 - The service starts and answers reads on a full disk, unless older data still needs its upgrade.
 - Rule 10 takes room on the disk for granted, since entries have no limit.
 - Openings are written in batches, so a large office's don't all have the same `at`.

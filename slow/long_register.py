@@ -1,6 +1,6 @@
 #!/usr/bin/env python3
 """Gives a full office with 64-byte names 3,000,000 entries in 1 GB of memory, and times its pages.
-It takes a quarter of an hour.
+It takes minutes.
 
 Run it as `PROGRAM=tmp/main PORT=8123 slow/long_register.py`.
 """
