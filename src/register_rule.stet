@@ -2,6 +2,12 @@
 // alone, so they share nothing with the code that writes an entry.
 part of state
 
+fn entries_never_change(before: State, after: State, edit tx: Tx) {
+  holds = after.entries.all_old_rows(before.entries, _ => false)
+  kept = tx.keeps_rule("an entry is never changed or removed", holds)
+  proved require kept
+}
+
 // What a reader of the register can work out about a receipt.
 pub spec data Standing { kg: Int, pledged_kg: Int, lender: Text?, version: Int }
 

@@ -1,6 +1,39 @@
-// The rule that ties a grain's books to its tickets (R2, R6, R15, R24). Only `State.rules` uses
-// this, so it shares nothing with the code that moves the stock.
+// The rules that tie a grain's books to its receipts and its tickets (R2, R6, R15, R24). Only
+// `State.rules` uses these, so they share nothing with the code that moves the stock.
 part of state
+
+const grades: [Grade; 5] = [1, 2, 3, 4, 5]
+
+fn outstanding_matches_receipts(before: State, after: State, edit tx: Tx) {
+  kept = tx.keeps_rule("what's outstanding is what the receipts say", owed_adds_up(before, after))
+  proved require kept
+}
+
+// This and the rule on stock use `for`, since a proof can't follow `all` into a read of the disk.
+fn owed_adds_up(before: State, after: State) -> Bool {
+  for grain in Grain.all {
+    (was, now) = (before.ledger(grain).outstanding, after.ledger(grain).outstanding)
+    for grade in grades {
+      added =
+        after.receipts.total_change(before.receipts, receipt => owed_on(receipt, grain, grade))
+      if added != i128(now[grade - 1]) - i128(was[grade - 1]) { return false }
+    }
+  }
+
+  true
+}
+
+fn owed_on(receipt: Receipt, grain: Grain, grade: Grade) -> Int {
+  if receipt.grain == grain and receipt.grade == grade { receipt.kg } else { 0 }
+}
+
+fn stock_moves_are_recorded(before: State, after: State, void: Entry?, edit tx: Tx) {
+  kept = tx.keeps_rule(
+    "stock only moves by a ticket, a void or a withdrawal",
+    stock_follows_tickets(before, after, void),
+  )
+  proved require kept
+}
 
 fn stock_follows_tickets(before: State, after: State, void: Entry?) -> Bool {
   for grain in Grain.all {

@@ -31,3 +31,5 @@ spec fn keeps_to_shares(before: State, after: State) -> Bool {
     after.sent_by(caller) <= max(before.sent_by(caller), 100_000)
   }
 }
+
+pub proof fn new_state_has_right_counts() { claim State {}.has_right_counts() }

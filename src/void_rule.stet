@@ -11,6 +11,18 @@ fn new_void(before: State, after: State) -> Entry? {
   if entry.event is :void(_) { entry } else { none }
 }
 
+fn only_operators_void_loads(void: Entry?, edit tx: Tx) {
+  holds = void is none or tx.user_id.starts_with("op-")
+  kept = tx.keeps_rule("only an operator voids a load", holds)
+  proved require kept
+}
+
+fn voids_close_just_their_receipt(before: State, after: State, void: Entry?, edit tx: Tx) {
+  holds = if void is some(entry) { undoes_its_load(entry, before, after) } else { true }
+  kept = tx.keeps_rule("a void closes just its load's whole receipt", holds)
+  proved require kept
+}
+
 // The void is for its load's own receipt and weight, and closes a receipt that still had all of it,
 // free. No receipt grows, so that can happen only once.
 fn undoes_its_load(entry: Entry, before: State, after: State) -> Bool {
