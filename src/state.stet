@@ -1,4 +1,5 @@
 // The stored data. rules.stet lists the rules that every change to it has to follow.
+part entry_indexes, receipt_saving
 part rules, receipt_rule, register_rule, stock_rule, ticket_rule, transfer_rule, void_rule
 
 import server/saved_state { Tx }
@@ -23,56 +24,6 @@ pub type State {
 pub State is store.Tables
 
 pub const database = saved_state.Database<State>.new()
-
-// There's an index for each way of asking, so that a page never reads an entry only to skip it.
-// Every key ends with the kind's name, and a page of all kinds merges their lists.
-pub data EntryIndexes {
-  kind: store.Index<Text>,
-  receipt: store.Index<(Int, Text)>,
-  party: store.Index<(Text, Text)>,
-  party_receipt: store.Index<(Text, Int, Text)>,
-}
-
-EntryIndexes is store.Indexes<Int, Entry> {
-  fn add_keys(edit self, _id: Int, entry: Entry) {
-    var parties: List<Text> = [entry.holder], receipts: List<Int> = [entry.receipt]
-    if entry.other_party() is some(other) { parties.push_unique(other) }
-    if entry.event is :transfer(sent) { receipts.push(sent.new_receipt) }
-
-    kind = entry.kind().name
-    @kind.add(kind)
-    for receipt in receipts { @receipt.add((receipt, kind)) }
-    for party in parties {
-      @party.add((party, kind))
-      for receipt in receipts { @party_receipt.add((party, receipt, kind)) }
-    }
-  }
-}
-
-// Saves a receipt under the next id, and returns that. None is ever deleted, so the count is the
-// last id (R3).
-pub fn State.add_receipt(edit self, take receipt: Receipt) -> Int {
-  claim if (old self).is_listed() { @is_listed() }
-
-  id = @receipts.size() + 1
-  @lists.add(receipt)
-  @receipts.insert(id, receipt)
-  id
-}
-
-// Saves a change to a receipt.
-pub fn State.put_receipt(edit self, id: Int, take receipt: Receipt) {
-  claim if (old self).is_listed()
-      and (old @receipts).row(id) is some(earlier)
-      and receipt.holder == earlier.holder
-      and receipt.kg <= earlier.kg {
-    @is_listed()
-  }
-
-  was = @receipts.get(id) else panic("only a receipt that exists is changed")
-  @lists.update(id, was, receipt)
-  @receipts.put(id, receipt)
-}
 
 // Whether this is data from before the lists. No call may be taken while it is.
 pub fn State.lacks_lists(self) -> Bool {
@@ -137,20 +88,6 @@ pub fn State.edit_ledger<R: Owned, E>(
 }
 
 pub spec fn State.receipt_count(self) -> Int { @receipts.count_in(:all) }
-
-// What's true between two batches, so wherever a first start is killed.
-spec fn State.is_partly_listed(self) -> Bool {
-  @has_no_gaps()
-    and 0 <= @lists.last_id <= @receipt_count()
-    and @lists.match_receipts(@receipts.contents())
-}
-
-// The lists have every receipt, and say just what the receipts do.
-pub spec fn State.is_listed(self) -> Bool {
-  @is_partly_listed() and @lists.last_id == @receipt_count()
-}
-
-pub proof fn new_state_is_listed() { claim State {}.is_listed() }
 
 pub proof fn older_data_is_partly_listed(state: State) {
   require state.has_no_gaps() and identical(state.lists, Lists())
