@@ -6,19 +6,17 @@ import system
 import server/auth
 import server/config
 import server/http
-import server/rules
 import server/saved_state
 import server/saved_state_disk
-import server/store
 import ./action_routes
 import ./entry_routes
 import ./office { Limits, Office }
 import ./receipt_routes
-import ./register
 import ./state { database }
 import ./stock_routes
 import ./ticket_routes
 import ./tokens
+import ./upgrade
 import ./wire
 
 const host = "127.0.0.1"
@@ -49,31 +47,6 @@ pub fn main() {
   serve(Limits {})
 }
 
-// Adds what data from an earlier release lacks. It looks before each change, because on a full disk
-// the store may refuse even one that saves nothing, and the server has to start there too.
-fn upgrade(rows_per_change: Int) {
-  if store.read_state(database.state(), state => state.lacks_counts()) {
-    database.change(rules.no_caller(), (state, tx) => {
-      tx.allow_when_full()  // so that older data still opens when memory is short
-      state.count_older_transfers()
-    })
-  }
-
-  while store.read_state(database.state(), state => state.lacks_lists()) {
-    database.change(rules.no_caller(), (state, tx) => {
-      tx.allow_when_full()
-      state.list_older_receipts(rows_per_change)
-    })
-  }
-
-  while store.read_state(database.state(), state => register.lacks_openings(state)) {
-    database.change(rules.no_caller(), (state, tx) => {
-      tx.allow_when_full()
-      register.add_openings(edit state, tx.now, rows_per_change)
-    })
-  }
-}
-
 pub fn serve(limits: Limits, rows_per_change: Int = 1000) {
   system.private_file_modes()  // so that this machine's other users can't read what it saves
   port = settings.port("PORT") else 8080
@@ -88,7 +61,7 @@ pub fn serve(limits: Limits, rows_per_change: Int = 1000) {
   http_config.validate(host)
   with saved_state.Store = saved_state_disk.open(database, store_options),
       settings.Given = settings.give(office) {
-    upgrade(rows_per_change)
+    upgrade.run(rows_per_change)
     cores.each(config.core_count(port), _ => {
       http.serve(
         host,

@@ -27,7 +27,7 @@ pub fn State.put_receipt(edit self, id: Int, take receipt: Receipt) {
 }
 
 // What's true between two batches, so wherever a first start is killed.
-spec fn State.is_partly_listed(self) -> Bool {
+pub spec fn State.is_partly_listed(self) -> Bool {
   @has_no_gaps()
     and 0 <= @lists.last_id <= @receipt_count()
     and @lists.match_receipts(@receipts.contents())

@@ -1,5 +1,6 @@
 import ./entry { Loaded }
 import ./receipt { Receipt }
+import ./upgrade { add_openings }
 
 // Writes an entry at each of these times, and returns the entries' own. Both are in ms.
 fn times_of(clock: [Int]) -> List<Int> {

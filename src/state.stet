@@ -25,53 +25,8 @@ pub State is store.Tables
 
 pub const database = saved_state.Database<State>.new()
 
-// Whether this is data from before the lists. No call may be taken while it is.
-pub fn State.lacks_lists(self) -> Bool {
-  claim if @is_partly_listed() { result == not @is_listed() }
-
-  @lists.last_id < @receipts.size()
-}
-
-// Lists up to `count` more of its receipts, since a full office's are too many for one change.
-pub fn State.list_older_receipts(edit self, count: Int) {
-  require count > 0
-  claim if (old self).is_partly_listed() { @is_partly_listed() }
-
-  for _ in 0..count {
-    invariant if (old self).is_partly_listed() { @is_partly_listed() }
-    invariant if (old self).is_listed() { @is_listed() }
-
-    @lists.add(@receipts.get(@lists.last_id + 1) else return)
-  }
-}
-
 // A caller has no row until their first transfer.
 pub fn State.transfers_by(self, caller: Str) -> Int { @transfers.get(caller) else 0 }
-
-pub fn State.lacks_counts(self) -> Bool {
-  @transfers.size() == 0 and @receipts.all().any(row => row.value().parent is not none)
-}
-
-// Data from before the limit on transfers has no counts, so this works them out from its receipts.
-// It has to run before any call does, since a single count is taken to mean that all are there.
-pub fn State.count_older_transfers(edit self) {
-  claim identical(@receipts, old @receipts)
-  claim if (old self).has_no_gaps()
-      and ((old @transfers).size() == 0 or (old self).has_right_counts()) {
-    @has_right_counts()
-  }
-
-  if @transfers.size() > 0 { return }
-  for done in 0..@receipts.size() {
-    invariant every caller: Text {
-      (@transfers.row(caller) else 0) == (old self).sent_through(caller, done)
-    }
-
-    receipt = @receipts.get(done + 1) else panic("the ids have no gaps")
-    parent = @receipts.get(receipt.parent else continue) else panic("no receipt is deleted")
-    @transfers.put(parent.holder, @transfers_by(parent.holder) + 1)
-  }
-}
 
 // A grain has no row until some of it first comes in.
 pub fn State.ledger(self, grain: Grain) -> Ledger { @ledgers.get(grain.name) else Ledger() }
@@ -88,8 +43,3 @@ pub fn State.edit_ledger<R: Owned, E>(
 }
 
 pub spec fn State.receipt_count(self) -> Int { @receipts.count_in(:all) }
-
-pub proof fn older_data_is_partly_listed(state: State) {
-  require state.has_no_gaps() and identical(state.lists, Lists())
-  claim state.is_partly_listed()
-}

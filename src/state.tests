@@ -6,6 +6,7 @@ import ./receipt { Terms }
 import ./refusal { Refusal }
 import ./register
 import ./ticket { AdjustmentRecord, Load }
+import ./upgrade { add_openings }
 
 fn parties() -> Set<Text> { Set.of(["cy", "dee"]) }
 
@@ -15,7 +16,7 @@ fn pledged_state() -> State {
   var state = State {}, receipt = Receipt(:corn, 2, "bob", 100)
   receipt.pledge_to("bob", Terms { version: 1, kg: 60 }, "cy", parties())
   state.receipts.insert(1, receipt)
-  register.add_openings(edit state, Moment.epoch(), 1)
+  add_openings(edit state, Moment.epoch(), 1)
   state.edit_ledger(:corn, ledger => ledger.receive(2, 100))
   own_grain = Adjustment { from_grade: none, to_grade: 2, kg: 10 }
   state.tickets.insert("A1", ticket_by("op-ann", own_grain))
@@ -23,15 +24,15 @@ fn pledged_state() -> State {
   state
 }
 
-const upgrade = Adjustment { from_grade: 2, to_grade: 1, kg: 1 }
+const regrade = Adjustment { from_grade: 2, to_grade: 1, kg: 1 }
 
-fn ticket_by(operator: Str, change: Adjustment = upgrade) -> Ticket {
+fn ticket_by(operator: Str, change: Adjustment = regrade) -> Ticket {
   :adjustment(AdjustmentRecord { grain: :corn, change: format.Flat(change), operator })
 }
 
-fn upgrade_as(edit state: State, operator: Str) {
+fn regrade_as(edit state: State, operator: Str) {
   state.tickets.insert("A2", ticket_by(operator))
-  state.edit_ledger(:corn, ledger => ledger.adjust(upgrade))
+  state.edit_ledger(:corn, ledger => ledger.adjust(regrade))
 }
 
 // Returns the first rule that's broken when `caller` makes this change, or "".
@@ -255,7 +256,7 @@ test "a load's ticket has the weights of R1" {
 
 test "a ticket is never changed or deleted" {
   rule = "a ticket is never changed or deleted"
-  expect broken_by("op-ann", state => upgrade_as(edit state, "op-ann")) == ""
+  expect broken_by("op-ann", state => regrade_as(edit state, "op-ann")) == ""
   expect broken_by("op-ann", state => state.tickets.put("A1", ticket_by("op-al"))) == rule
   expect broken_by("op-ann", state => state.tickets.remove("A1")) == rule
 }
@@ -269,7 +270,7 @@ test "only an operator files a ticket, in their own name" {
     ("bob", "op-ann", rule),
     ("", "", rule),
   ] {
-    expect broken_by(caller, state => upgrade_as(edit state, named)) == broken
+    expect broken_by(caller, state => regrade_as(edit state, named)) == broken
   }
 }
 
@@ -438,7 +439,7 @@ test "a void takes from its own grade and from what was received, and nothing el
 
   // This takes 1 kg of the five from grade 1.
   var before = loaded_state()
-  upgrade_as(edit before, "op-ann")
+  regrade_as(edit before, "op-ann")
   expect rule == broken_from(before, "op-ann", state => {
     state.edit_ledger(:corn, ledger => ledger.adjust(Adjustment {
       from_grade: 1,

@@ -10,7 +10,7 @@ spec fn State.sender_of(self, id: Int) -> Text? {
 }
 
 // How many of the receipts up to `last` came from this caller's transfers.
-spec fn State.sent_through(self, caller: Str, last: Int) -> Int {
+pub spec fn State.sent_through(self, caller: Str, last: Int) -> Int {
   decreases last
   claim result >= 0
 
@@ -21,7 +21,7 @@ spec fn State.sent_through(self, caller: Str, last: Int) -> Int {
 spec fn State.sent_by(self, caller: Str) -> Int { @sent_through(caller, @receipt_count()) }
 
 // The counts that the limit is judged by are what the receipts say.
-spec fn State.has_right_counts(self) -> Bool {
+pub spec fn State.has_right_counts(self) -> Bool {
   every caller: Text { (@transfers.row(caller) else 0) == @sent_by(caller) }
 }
 

@@ -2,12 +2,10 @@
 // memory. The first two had no register, and the first had no counts of transfers either.
 import format
 import settings
-import server/rules
 import server/saved_state { Tx }
 import server/saved_state_disk
 import server/scenarios { kill, power_loss, run_command, set_disk_fault, start, wait }
-import server/store
-import ./entry { Entry, Opened }
+import ./entry { Entry }
 import ./ledger { Ledger }
 import ./main as office_main
 import ./office { Limits }
@@ -105,18 +103,18 @@ fn add_old_rows(edit state: OldState) {
 }
 
 fn save_old_data() -> u8 {
-  database = saved_state.Database<OldState>.new()
-  with saved_state.Store = database.open() {
-    database.change(rules.no_caller(), (state, _) => add_old_rows(edit state))
+  older = saved_state.Database<OldState>.new()
+  with saved_state.Store = older.open() {
+    older.change(rules.no_caller(), (state, _) => add_old_rows(edit state))
   }
 
   0
 }
 
 fn save_counts() -> u8 {
-  database = saved_state.Database<CountedState>.new()
-  with saved_state.Store = database.open() {
-    database.change(rules.no_caller(), (state, _) => {
+  older = saved_state.Database<CountedState>.new()
+  with saved_state.Store = older.open() {
+    older.change(rules.no_caller(), (state, _) => {
       state.transfers.put("bob", 4)
       state.transfers.put("cy", 2)
     })
@@ -127,9 +125,9 @@ fn save_counts() -> u8 {
 
 // Writes the openings under a clock that's ten years ahead.
 fn save_register() -> u8 {
-  database = saved_state.Database<RegisterState>.new()
-  with saved_state.Store = saved_state_disk.open(database) {
-    database.change(rules.no_caller(), (state, tx) => {
+  older = saved_state.Database<RegisterState>.new()
+  with saved_state.Store = saved_state_disk.open(older) {
+    older.change(rules.no_caller(), (state, tx) => {
       for (id, receipt) in state.receipts.all().to_list() {
         if not receipt.is_open() { continue }
         state.entries.insert(state.entries.size() + 1, Entry {
