@@ -36,7 +36,7 @@ pub fn visible_receipts(state: State, caller: Str, after: Int, count: Int) -> Li
 
   // One is left out only if the list is full before its turn.
   claim every id: Int {
-    if state.is_listed() and id > after and shown_to(caller, state, id) is not none {
+    if state.is_cataloged() and id > after and shown_to(caller, state, id) is not none {
       result.any(row => row.0 == id) or (result.size >= count and result.all(row => row.0 < id))
     }
   }
@@ -45,7 +45,7 @@ pub fn visible_receipts(state: State, caller: Str, after: Int, count: Int) -> Li
     return state.receipts.all().after(after).limit(count).to_list()
   }
 
-  walk = state.lists.by_party.all().under(caller).after((caller, after))
+  walk = state.catalog.by_party.all().under(caller).after((caller, after))
 
   // Before its limit, the walk has every visible receipt above `after`, and none below.
   spec rows = walk.plan.rows
@@ -55,7 +55,7 @@ pub fn visible_receipts(state: State, caller: Str, after: Int, count: Int) -> Li
   }
 
   prove every id: Int {
-    if state.is_listed() and id > after and shown_to(caller, state, id) is not none {
+    if state.is_cataloged() and id > after and shown_to(caller, state, id) is not none {
       rows.get((caller, id)) is not none
     }
   }
@@ -70,14 +70,16 @@ pub fn visible_receipts(state: State, caller: Str, after: Int, count: Int) -> Li
     }
   }
 
-  keys.map(((_, id)) => (id, listed_receipt(state, caller, id)))
+  keys.map(((_, id)) => (id, cataloged_receipt(state, caller, id)))
 }
 
-// It's checked, so that who sees a receipt doesn't rest on the lists.
-fn listed_receipt(state: State, caller: Str, id: Int) -> Receipt {
+// It's checked, so that who sees a receipt doesn't rest on the catalog.
+fn cataloged_receipt(state: State, caller: Str, id: Int) -> Receipt {
   claim shown_to(caller, state, id) == result
 
-  visible_receipt(state, caller, id) catch _ { panic("a receipt is only listed under its parties") }
+  visible_receipt(state, caller, id) catch _ {
+    panic("a receipt is only cataloged under its parties")
+  }
 }
 
 // R8 in the spec's own words: the receipt with this id, if there's one that the caller may see.

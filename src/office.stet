@@ -215,7 +215,7 @@ pub fn Office.transfer(
 ) -> (Receipt, Int) {
   claim if shown_to(caller, old state, id) is none { fails Refusal.not_found }
   claim if (old state).receipts.row(id) is some(was) {
-    held = (old state).lists.open_by_holder.count_in(:under(to))
+    held = (old state).catalog.open_by_holder.count_in(:under(to))
 
     // Moving a whole receipt to its own holder closes one as it opens another.
     would_hold = if to == caller and terms.kg == was.kg { held } else { held + 1 }
@@ -246,7 +246,7 @@ pub fn Office.transfer(
   // The limit on open receipts is only judged here, so that it never turns a load away.
   adds_to_open = to != caller or receipt.is_open()
   if adds_to_open
-      and state.lists.open_by_holder.count_under(to) >= @limits.open_receipts_per_holder {
+      and state.catalog.open_by_holder.count_under(to) >= @limits.open_receipts_per_holder {
     fail Refusal.limit_reached
   }
 

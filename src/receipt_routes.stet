@@ -93,7 +93,7 @@ fn page_for(state: State, caller: Str, after: Int, limit: Int) -> PageReply {
 
   // It leaves one out only for a later page.
   claim every id: Int {
-    if state.is_listed() and id > after and shown_to(caller, state, id) is not none {
+    if state.is_cataloged() and id > after and shown_to(caller, state, id) is not none {
       result.receipts.any(shown => shown.id == id) or (result.next is some(last) and id > last)
     }
   }

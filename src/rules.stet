@@ -5,7 +5,7 @@ part of state
 pub State is saved_state.Stored {
   fn rules(before: State, after: State, edit tx: Tx) {
     // This names every field, so that a new one doesn't compile until its rules are considered.
-    State { ledgers: _, tickets: _, receipts: _, lists: _, transfers: _, entries: _ } = after
+    State { ledgers: _, tickets: _, receipts: _, catalog: _, transfers: _, entries: _ } = after
     void = new_void(before, after)
 
     // These are proved of every route, and also checked as each change is made. Each has its own
@@ -28,7 +28,7 @@ pub State is saved_state.Stored {
     // These are only proved. The `if` leaves out the tests that break a rule on purpose.
     if not tx.skips_proof {
       proved require if before.has_no_gaps() { after.has_no_gaps() }
-      proved require if before.is_listed() { after.is_listed() }
+      proved require if before.is_cataloged() { after.is_cataloged() }
       proved require if before.has_every_parent() { after.has_every_parent() }
       proved require if before.has_no_gaps()
           and before.has_every_parent()

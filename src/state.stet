@@ -7,7 +7,7 @@ import server/store
 import ./entry { Entry }
 import ./grain { Amount, Grade, Grain }
 import ./ledger { Ledger }
-import ./lists { Lists }
+import ./catalog { ReceiptCatalog }
 import ./receipt { Receipt }
 import ./ticket { LoadRecord, Ticket }
 
@@ -16,12 +16,12 @@ pub type State {
   pub ledgers: store.Table<Text, Ledger> = store.Table(),  // by the grain's name
   pub tickets: store.Table<Text, Ticket, store.OnDisk> = store.Table(),
   pub receipts: store.Table<Int, Receipt, store.OnDisk> = store.Table(),
-  pub lists: Lists = Lists(),
+  pub catalog: ReceiptCatalog = ReceiptCatalog(),
   pub transfers: store.Table<Text, Int> = store.Table(),  // how many each caller has made
   pub entries: store.Table<Int, Entry, store.OnDisk, EntryIndexes> = store.Table(),
 }
 
-pub State is store.Tables
+pub State is store.Tables { catalog as "lists" }  // the name that it was first saved under
 
 pub const database = saved_state.Database<State>.new()
 

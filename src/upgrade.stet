@@ -1,9 +1,9 @@
 // Adds what an earlier release's data lacks. This is what each release saved:
 //
 //   Data from            Saved by release   Lacks
-//   before the counts    1                  the counts of transfers, the openings and the lists
-//   before the register  2                  the openings and the lists
-//   before the lists     3 and 4            the lists
+//   before the counts    1                  the counts of transfers, the openings and the catalog
+//   before the register  2                  the openings and the catalog
+//   before the catalog   3 and 4            the catalog
 //
 // All four also kept tickets and receipts in memory. The store moves those to the disk by itself,
 // as it opens. The data doesn't say which release saved it, and a start may be killed partway, so
@@ -11,15 +11,15 @@
 import server/rules
 import server/store
 import ./entry { Opened }
-import ./lists { Lists }
+import ./catalog { ReceiptCatalog }
 import ./register
 import ./state { State, database, dates_by_the_clock }
 
-// No call may be taken until this returns. A full office's receipts are too many to list or to open
-// in one change, so those steps take `rows_per_change` at a time.
+// No call may be taken until this returns. A full office's receipts are too many for one change, so
+// the catalog and the openings take `rows_per_change` at a time.
 pub fn run(rows_per_change: Int) {
   change_while(lacks_counts, (state, _) => count_older_transfers(edit state))
-  change_while(lacks_lists, (state, _) => list_older_receipts(edit state, rows_per_change))
+  change_while(lacks_catalog, (state, _) => catalog_older_receipts(edit state, rows_per_change))
   change_while(lacks_openings, (state, now) => add_openings(edit state, now, rows_per_change))
 }
 
@@ -59,28 +59,28 @@ fn count_older_transfers(edit state: State) {
   }
 }
 
-fn lacks_lists(state: State) -> Bool {
-  claim if state.is_partly_listed() { result == not state.is_listed() }
+fn lacks_catalog(state: State) -> Bool {
+  claim if state.is_partly_cataloged() { result == not state.is_cataloged() }
 
-  state.lists.last_id < state.receipts.size()
+  state.catalog.last_id < state.receipts.size()
 }
 
-// Lists up to `count` more of the receipts.
-fn list_older_receipts(edit state: State, count: Int) {
+// Catalogs up to `count` more of the receipts.
+fn catalog_older_receipts(edit state: State, count: Int) {
   require count > 0
-  claim if (old state).is_partly_listed() { state.is_partly_listed() }
+  claim if (old state).is_partly_cataloged() { state.is_partly_cataloged() }
 
   for _ in 0..count {
-    invariant if (old state).is_partly_listed() { state.is_partly_listed() }
-    invariant if (old state).is_listed() { state.is_listed() }
+    invariant if (old state).is_partly_cataloged() { state.is_partly_cataloged() }
+    invariant if (old state).is_cataloged() { state.is_cataloged() }
 
-    state.lists.add(state.receipts.get(state.lists.last_id + 1) else return)
+    state.catalog.add(state.receipts.get(state.catalog.last_id + 1) else return)
   }
 }
 
-pub proof fn older_data_is_partly_listed(state: State) {
-  require state.has_no_gaps() and identical(state.lists, Lists())
-  claim state.is_partly_listed()
+pub proof fn older_data_is_partly_cataloged(state: State) {
+  require state.has_no_gaps() and identical(state.catalog, ReceiptCatalog())
+  claim state.is_partly_cataloged()
 }
 
 // Whether an open receipt has no entry yet (R22).

@@ -166,7 +166,7 @@ fn upgrade_to(release: Int) {
   }
 }
 
-// It allows each caller three transfers, and needs three changes to list the nine receipts, and
+// It allows each caller three transfers, and needs three changes to catalog the nine receipts, and
 // three for the seven openings. A closure won't do, since only a function of this name gets a new
 // copy of the library's own state at each start, as a real process does.
 fn main() {
