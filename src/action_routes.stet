@@ -7,7 +7,7 @@ import server/http { Later, Request, Response, SignedIn }
 import server/verbs { Verbs }
 import ./fields { Fields, valid }
 import ./grain { Amount, GradeList }
-import ./office { Office }
+import ./office { Office, Transferred, Withdrawn }
 import ./receipt { Terms }
 import ./receipt_routes { ReceiptReply, read_id }
 import ./refusal { Refusal }
@@ -66,7 +66,7 @@ fn transfer(
     (terms, to) = (read_terms(fields), fields.text("to"))
     number = read_id(id.read())
     database.write(request, caller, (state, tx) => refusing(() => {
-      (receipt, new_receipt) =
+      Transferred { receipt, new_receipt } =
         Given<Office>.get().transfer(edit state, tx.user_id, tx.now, number, terms, to)
       http.json_of(200, TransferReply {
         receipt: format.Flat(ReceiptReply(number, receipt)),
@@ -88,7 +88,8 @@ fn withdraw(
     terms = read_terms(Fields(body.bytes, ["version", "kg"]))
     number = read_id(id.read())
     database.write(request, caller, (state, tx) => refusing(() => {
-      (receipt, drawn) = Given<Office>.get().withdraw(edit state, tx.user_id, tx.now, number, terms)
+      Withdrawn { receipt, drawn } =
+        Given<Office>.get().withdraw(edit state, tx.user_id, tx.now, number, terms)
       http.json_of(200, WithdrawalReply {
         receipt: format.Flat(ReceiptReply(number, receipt)),
         drawn,

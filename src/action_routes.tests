@@ -1,5 +1,7 @@
 import server/scenarios { kill, start }
-import ./scene { client, expect_error, expect_json, listed, load_corn, tokens_setting, with_server }
+import ./scene {
+  client, expect_error, expect_json, receipt_ids, load_corn, tokens_setting, with_server,
+}
 
 with scenarios
 
@@ -20,14 +22,14 @@ test "pledges to one lender add up, and the lender sees the receipt until the la
       """)
     expect scene.release("cy", 1, 3, 99).text_at("lender") == "cy"
     expect client("cy").get("/receipts/1").int_at("pledged_kg") == 1
-    expect listed("cy") == ([1], "null")
+    expect receipt_ids("cy") == ([1], "null")
 
     expect_json(scene.release("cy", 1, 4, 1), 200, """
       \{"id": 1, "grain": "corn", "grade": 2, "holder": "bob", "kg": 100, "pledged_kg": 0,
       "lender": null, "status": "open", "version": 5, "parent": null}
       """)
     expect_error(client("cy").get("/receipts/1"), 404, "not_found")
-    expect listed("cy") == ([], "null")
+    expect receipt_ids("cy") == ([], "null")
     expect scene.pledge("bob", 1, 5, 1, "op-ann").text_at("lender") == "op-ann"
   })
 }
@@ -108,10 +110,10 @@ test "a transfer issues a new receipt, and leaves the pledge on the old one" {
   })
 }
 
-test "a receipt that's transferred whole is closed, and is still listed" {
+test "a receipt that's transferred whole is closed, and is still on its holder's page" {
   with_receipt(() => {
     expect scene.transfer("bob", 1, 1, 100, "bob").text_at("status") == "closed"
-    expect listed("bob") == ([1, 2], "null")
+    expect receipt_ids("bob") == ([1, 2], "null")
     expect_error(scene.transfer("bob", 1, 1, 100, "eve"), 422, "unknown_party")
     expect_error(scene.transfer("bob", 1, 1, 100, "bob"), 409, "closed")
     expect_error(scene.pledge("bob", 1, 1, 1, "cy"), 409, "closed")

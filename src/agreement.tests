@@ -5,7 +5,7 @@ import server/scenarios { Reply, kill, start }
 import ./model { Action, Books, Caps, Load, Model, Move, Paper, Verb, callers }
 import ./office { Limits }
 import ./scene {
-  client, expect_entries, expect_error, expect_json, listed, void, with_callers,
+  client, expect_entries, expect_error, expect_json, receipt_ids, void, with_callers,
   with_limited_server,
 }
 
@@ -115,7 +115,7 @@ fn expect_same_page(plain: Model, viewer: Str, after: Int, limit: Int) {
     .filter(paper => paper.id > after and paper.is_visible_to(viewer))
     .map(paper => paper.id)
   next = if ids.size > limit { "{ids[limit - 1]}" } else { "null" }
-  expect listed(viewer, "?after={after}&limit={limit}") == (copy ids.first_items(limit), next)
+  expect receipt_ids(viewer, "?after={after}&limit={limit}") == (copy ids.first_items(limit), next)
 }
 
 // Asks for a random page of the register.

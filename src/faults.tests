@@ -5,8 +5,8 @@ import tasks
 import server/scenarios { Reply, power_loss, start }
 import ./office { Limits }
 import ./scene {
-  adjust_corn, client, entry_ids, listed, load_corn, pledge, release, timeless_entries, transfer,
-  void, with_limited_server, with_server, withdraw,
+  adjust_corn, client, entry_ids, receipt_ids, load_corn, pledge, release, timeless_entries,
+  transfer, void, with_limited_server, with_server, withdraw,
 }
 
 with scenarios
@@ -76,7 +76,7 @@ test "loads at once share no ticket, and leave no gap in the ids" {
     replies =
       simulate(only: [], () => tasks.map_index(4, at => load_corn("T{at / 2}", "bob", 1, 10)))
     expect outcomes(replies) == ["duplicate_ticket", "duplicate_ticket", "ok", "ok"]
-    expect listed("bob") == ([1, 2], "null")
+    expect receipt_ids("bob") == ([1, 2], "null")
     expect entry_ids("bob") == ([1, 2], "null")
     expect corn("stock") == "[20,0,0,0,0]"
   })
@@ -170,7 +170,7 @@ test "whatever fails, a transfer is counted just if it's kept" {
     _ = simulate(() => transfer("bob", 2, 1, 5, "cy"))
     power_loss()
     start([])
-    was_kept = listed("cy").0.size == 2
+    was_kept = receipt_ids("cy").0.size == 2
     expect outcomes([transfer("bob", 3, 1, 5, "cy")])
       == [if was_kept { "limit_reached" } else { "ok" }]
   })

@@ -5,14 +5,16 @@ import ./access { check_operator, shown_to, visible_receipt }
 import ./cover { Adjustment, adjust, draw }
 import ./entry { Event, Lent, Loaded, Sent, Shipped }
 import ./grain { GradeList, Grain }
-import ./receipt { Receipt, Terms, check_party, may_pledge, may_release, may_use }
+import ./receipt { Receipt, Terms, check_is_caller, may_pledge, may_release, may_use }
 import ./refusal { Refusal }
 import ./register
 import ./shrink { credited_kg }
 import ./state { State }
 import ./ticket { AdjustmentRecord, Load, LoadRecord, Ticket, TicketId }
 
-// The defaults are the spec's. Tests pass smaller ones.
+// The defaults are the spec's, and tests pass smaller ones. The `where` rules out larger limits for
+// one caller: a proof can't see which Office a route is given, so it's how `keeps_to_shares` knows
+// that no transfer is allowed past 100,000.
 pub data Limits {
   tickets: Size = 1_000_000,
   receipts: Size = 1_000_000,
@@ -51,7 +53,7 @@ pub fn Office.take_load(
   }
 
   check_operator(operator)
-  check_party(@callers, load.holder)
+  check_is_caller(@callers, load.holder)
   if state.tickets.has(id) { fail Refusal.duplicate_ticket }
   net_kg = load.gross_kg - load.tare_kg
   kg = credited_kg(net_kg, load.moisture, load.grain.base_moisture)
@@ -100,7 +102,9 @@ pub fn Office.adjust(
   @file(edit state, id, :adjustment(record))
 }
 
-// Returns the load's receipt as the void leaves it, and its id.
+// The load's receipt as the void leaves it, and that receipt's id.
+pub data Voided { receipt: Receipt, id: Int }
+
 pub fn Office.void_load(
   self,
   edit state: State,
@@ -108,7 +112,7 @@ pub fn Office.void_load(
   now: Moment,
   ticket: Str,
   version: Int,
-) -> (Receipt, Int) {
+) -> Voided {
   claim if (old state).tickets.row(ticket) is some(:load(record))
       and (old state).receipts.row(record.receipt) is some(was) {
     succeeds
@@ -126,9 +130,9 @@ pub fn Office.void_load(
     last_event(state) is some(:void(voided))
       and voided.ticket == ticket
       and state.tickets.row(ticket) is some(:load(record))
-      and result.1 == record.receipt
-      and state.receipts.row(result.1) == result.0
-      and result.0.kg == 0
+      and result.id == record.receipt
+      and state.receipts.row(result.id) == result.receipt
+      and result.receipt.kg == 0
   }
 
   check_operator(operator)
@@ -139,7 +143,7 @@ pub fn Office.void_load(
   state.put_receipt(id, receipt)
   state.edit_ledger(receipt.grain, ledger => ledger.void(receipt.grade, kg))
   register.record(edit state, now, operator, id, kg, :void(Loaded { ticket }))
-  (receipt, id)
+  Voided { receipt, id }
 }
 
 // Each action returns the receipt as it leaves it. Its claims say that a receipt that the caller
@@ -203,7 +207,9 @@ pub fn Office.release(
   receipt
 }
 
-// Also returns the new receipt's id.
+// `new_receipt` is the id of the receipt that `to` is issued.
+pub data Transferred { receipt: Receipt, new_receipt: Int }
+
 pub fn Office.transfer(
   self,
   edit state: State,
@@ -212,7 +218,7 @@ pub fn Office.transfer(
   id: Int,
   terms: Terms,
   to: Str,
-) -> (Receipt, Int) {
+) -> Transferred {
   claim if shown_to(caller, old state, id) is none { fails Refusal.not_found }
   claim if (old state).receipts.row(id) is some(was) {
     held = (old state).catalog.open_by_holder.count_in(:under(to))
@@ -228,16 +234,18 @@ pub fn Office.transfer(
   }
 
   claim if succeeds {
-    state.receipts.row(id) == result.0
-      and result.0.pledge == (old state).receipts.row(id)?.pledge
-      and state.receipts.row(result.1) is some(issued)
+    state.receipts.row(id) == result.receipt
+      and result.receipt.pledge == (old state).receipts.row(id)?.pledge
+      and state.receipts.row(result.new_receipt) is some(issued)
       and issued.holder == to
       and issued.kg == terms.kg
       and issued.parent == id
   }
 
   claim if succeeds {
-    last_event(state) is some(:transfer(sent)) and sent.to == to and sent.new_receipt == result.1
+    last_event(state) is some(:transfer(sent))
+      and sent.to == to
+      and sent.new_receipt == result.new_receipt
   }
 
   var receipt = visible_receipt(state, caller, id)
@@ -256,10 +264,11 @@ pub fn Office.transfer(
   state.put_receipt(id, receipt)
   new_receipt = @issue(edit state, part)
   register.record(edit state, now, caller, id, terms.kg, :transfer(Sent { to, new_receipt }))
-  (receipt, new_receipt)
+  Transferred { receipt, new_receipt }
 }
 
-// Also returns what was drawn.
+pub data Withdrawn { receipt: Receipt, drawn: GradeList }
+
 pub fn Office.withdraw(
   self,
   edit state: State,
@@ -267,7 +276,7 @@ pub fn Office.withdraw(
   now: Moment,
   id: Int,
   terms: Terms,
-) -> (Receipt, GradeList) {
+) -> Withdrawn {
   claim if shown_to(caller, old state, id) is none { fails Refusal.not_found }
   claim if (old state).receipts.row(id) is some(was) {
     succeeds == may_use(was, caller, terms.version, terms.kg)
@@ -275,17 +284,17 @@ pub fn Office.withdraw(
 
   claim if succeeds and (old state).receipts.row(id) is some(was) {
     ledger = (old state).ledger(was.grain)
-    state.receipts.row(id) == result.0
-      and result.0.kg == was.kg - terms.kg
-      and result.0.pledge == was.pledge
-      and result.1 == draw(ledger.stock, ledger.outstanding, was.grade, terms.kg)
+    state.receipts.row(id) == result.receipt
+      and result.receipt.kg == was.kg - terms.kg
+      and result.receipt.pledge == was.pledge
+      and result.drawn == draw(ledger.stock, ledger.outstanding, was.grade, terms.kg)
       and every at in 0..5 {
-        state.ledger(was.grain).stock[at] == ledger.stock[at] - result.1[at]
+        state.ledger(was.grain).stock[at] == ledger.stock[at] - result.drawn[at]
       }
   }
 
   claim if succeeds {
-    last_event(state) is some(:withdraw(shipped)) and shipped.drawn == result.1
+    last_event(state) is some(:withdraw(shipped)) and shipped.drawn == result.drawn
   }
 
   var receipt = visible_receipt(state, caller, id)
@@ -293,8 +302,11 @@ pub fn Office.withdraw(
   state.put_receipt(id, receipt)
   drawn = state.edit_ledger(receipt.grain, ledger => ledger.withdraw(receipt.grade, terms.kg))
   register.record(edit state, now, caller, id, terms.kg, :withdraw(Shipped { drawn }))
+
+  // Saving the ledger and the entry has left the receipt's row alone. The claim on what's saved
+  // needs that, and a search for its proof doesn't always find it unaided.
   prove identical(state.receipts.row(id), some(receipt))
-  (receipt, drawn)
+  Withdrawn { receipt, drawn }
 }
 
 // Saves a new receipt, and returns its id.

@@ -43,16 +43,16 @@ pub fn Receipt.is_pledged_to(self, name: Str) -> Bool {
   @pledge is some(pledge) and pledge.lender == name
 }
 
-// R12. `parties` is the names that a request may give.
-pub fn Receipt.pledge_to(edit self, caller: Str, terms: Terms, lender: Str, parties: Set<Text>) {
+// R12. `callers` is the names in TOKENS, which are the only ones that a request may give.
+pub fn Receipt.pledge_to(edit self, caller: Str, terms: Terms, lender: Str, callers: Set<Text>) {
   require lender != caller
-  claim succeeds == (may_pledge(old self, caller, terms, lender) and parties.has(lender))
+  claim succeeds == (may_pledge(old self, caller, terms, lender) and callers.has(lender))
   claim if succeeds {
     @pledge?.lender == lender and @pledged_kg() == (old self).pledged_kg() + terms.kg
   }
 
   @check_holder(caller)
-  check_party(parties, lender)
+  check_is_caller(callers, lender)
   @check_current(terms.version)
   if @pledge is some(pledge) and pledge.lender != lender { fail Refusal.other_lender }
   @check_free(terms.kg)
@@ -80,15 +80,15 @@ pub fn Receipt.transfer(
   caller: Str,
   terms: Terms,
   to: Str,
-  parties: Set<Text>,
+  callers: Set<Text>,
 ) -> Receipt {
-  claim succeeds == (may_use(old self, caller, terms.version, terms.kg) and parties.has(to))
+  claim succeeds == (may_use(old self, caller, terms.version, terms.kg) and callers.has(to))
   claim if succeeds {
     result.holder == to and result.kg == terms.kg and @kg + result.kg == old @kg
   }
 
   @check_holder(caller)
-  check_party(parties, to)
+  check_is_caller(callers, to)
   @check_current(terms.version)
   @check_free(terms.kg)
   @kg -= terms.kg
@@ -146,8 +146,8 @@ pub spec fn may_release(receipt: Receipt, caller: Str, terms: Terms) -> Bool {
     and terms.kg <= pledge.kg
 }
 
-pub fn check_party(parties: Set<Text>, name: Str) {
-  if not parties.has(name) { fail Refusal.unknown_party }
+pub fn check_is_caller(callers: Set<Text>, name: Str) {
+  if not callers.has(name) { fail Refusal.unknown_party }
 }
 
 fn Receipt.check_holder(self, caller: Str) {

@@ -1,5 +1,5 @@
 import server/scenarios
-import ./scene { client, expect_error, expect_json, listed, load_corn, with_server }
+import ./scene { client, expect_error, expect_json, receipt_ids, load_corn, with_server }
 
 with scenarios
 
@@ -30,20 +30,20 @@ test "a receipt is shown to its holder and to operators, and to nobody else" {
 test "a page has a next only if more follow that the caller may see" {
   with_server(() => {
     for at, holder in ["bob", "cy", "bob", "bob", "cy"] { _ = load_corn("T{at}", holder, 1, 5) }
-    expect listed("bob", "?limit=2") == ([1, 3], "3")
-    expect listed("bob", "?limit=3") == ([1, 3, 4], "null")
-    expect listed("bob", "?after=001&limit=1") == ([3], "3")
-    expect listed("bob", "?after=4") == ([], "null")
-    expect listed("op-ann", "?after=1&limit=3") == ([2, 3, 4], "4")
-    expect listed("op-ann", "?after=1000000&limit=500") == ([], "null")
-    expect listed("cy", "?x=1&x=2&y=%ff&%=%&z") == ([2, 5], "null")
+    expect receipt_ids("bob", "?limit=2") == ([1, 3], "3")
+    expect receipt_ids("bob", "?limit=3") == ([1, 3, 4], "null")
+    expect receipt_ids("bob", "?after=001&limit=1") == ([3], "3")
+    expect receipt_ids("bob", "?after=4") == ([], "null")
+    expect receipt_ids("op-ann", "?after=1&limit=3") == ([2, 3, 4], "4")
+    expect receipt_ids("op-ann", "?after=1000000&limit=500") == ([], "null")
+    expect receipt_ids("cy", "?x=1&x=2&y=%ff&%=%&z") == ([2, 5], "null")
   })
 }
 
 test "a page has 100 receipts by default" {
   with_server(() => {
     for at in 0..101 { _ = load_corn("T{at}", "bob", 1, 5) }
-    expect listed("bob") == (List.filled_by(100, at => at + 1), "100")
+    expect receipt_ids("bob") == (List.filled_by(100, at => at + 1), "100")
   })
 }
 

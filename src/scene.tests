@@ -84,7 +84,7 @@ pub fn withdraw(caller: Str, id: Int, version: Int, kg: Int) -> Reply {
 }
 
 // Returns the ids in a page of receipts, and its `next` as JSON.
-pub fn listed(caller: Str, query: Str = "") -> (List<Int>, Text) {
+pub fn receipt_ids(caller: Str, query: Str = "") -> (List<Int>, Text) {
   page_ids(caller, "receipts", query)
 }
 

@@ -8,13 +8,13 @@ import ./register
 import ./ticket { AdjustmentRecord, Load }
 import ./upgrade { add_openings }
 
-fn parties() -> Set<Text> { Set.of(["cy", "dee"]) }
+fn callers() -> Set<Text> { Set.of(["cy", "dee"]) }
 
 // Bob has 100 kg of grade 2 corn on receipt 1, and has pledged 60 kg of it to Cy. The warehouse has
 // 10 kg of its own.
 fn pledged_state() -> State {
   var state = State {}, receipt = Receipt(:corn, 2, "bob", 100)
-  receipt.pledge_to("bob", Terms { version: 1, kg: 60 }, "cy", parties())
+  receipt.pledge_to("bob", Terms { version: 1, kg: 60 }, "cy", callers())
   state.receipts.insert(1, receipt)
   add_openings(edit state, Moment.epoch(), 1)
   state.edit_ledger(:corn, ledger => ledger.receive(2, 100))
@@ -118,7 +118,7 @@ test "a lender can't pass the rest of a pledge to someone else" {
       // This is receipt 1 at its next version, with 2 kg pledged.
       var lowered = Receipt(:corn, 2, "bob", 100)
       for version in [1, 2] {
-        lowered.pledge_to("bob", Terms { version, kg: 1 }, lender, parties())
+        lowered.pledge_to("bob", Terms { version, kg: 1 }, lender, callers())
       }
 
       state.receipts.put(1, lowered)
@@ -136,7 +136,7 @@ test "a receipt can't skip a version, change hands or be deleted" {
   expect rule == broken_by("cy", state => {
     var stolen = Receipt(:corn, 2, "dee", 100)
     for version in [1, 2] {
-      stolen.pledge_to("dee", Terms { version, kg: 1 }, "cy", parties())
+      stolen.pledge_to("dee", Terms { version, kg: 1 }, "cy", callers())
     }
 
     state.receipts.put(1, stolen)
@@ -175,7 +175,7 @@ test "a receipt with no parent needs a new load's ticket, and just one" {
 // Splits 5 kg off receipt 1 for Dee, and has the new receipt name `parent`.
 fn transfer_as_bob(edit state: State, parent: Int) {
   var receipt = state.receipts.get(1) else panic("the state begins with it")
-  part = receipt.transfer(parent, "bob", Terms { version: 2, kg: 5 }, "dee", parties())
+  part = receipt.transfer(parent, "bob", Terms { version: 2, kg: 5 }, "dee", callers())
   state.receipts.put(1, receipt)
   state.receipts.insert(2, part)
 }
@@ -196,7 +196,7 @@ test "a receipt with a parent is for what that parent loses, in its grain and gr
     expect broken == broken_by("bob", state => {
       _ = state.receipts.update(1, receipt => receipt.withdraw("bob", Terms { version: 2, kg: 5 }))
       var other = Receipt(grain, grade, "bob", 100)
-      state.receipts.insert(2, other.transfer(1, "bob", Terms { version: 1, kg }, "dee", parties()))
+      state.receipts.insert(2, other.transfer(1, "bob", Terms { version: 1, kg }, "dee", callers()))
 
       // The totals are made to agree, or the rule about those would come first.
       if (grain, grade, kg) != (Grain.corn, 2, 5) {
@@ -404,7 +404,7 @@ test "a void changes no other receipt, not even one that the operator may change
   before.receipts.put(3, Receipt(:corn, 2, "op-ann", 5))
   expect "a void closes just its load's whole receipt" == broken_from(before, "op-ann", state => {
     terms = Terms { version: 1, kg: 1 }
-    _ = state.receipts.update(3, receipt => receipt.pledge_to("op-ann", terms, "cy", parties()))
+    _ = state.receipts.update(3, receipt => receipt.pledge_to("op-ann", terms, "cy", callers()))
     void_as_asked(edit state, "T1", 2, 5)
   })
 }

@@ -106,7 +106,7 @@ fn void_load(
   version = refusing(() => read_version(Fields(body.bytes, ["version"])))
   name = ticket.read()
   database.write(request, operator.by, (state, tx) => refusing(() => {
-    (receipt, id) = Given<Office>.get().void_load(edit state, tx.user_id, tx.now, name, version)
-    http.json_of(200, ReceiptReply(id, receipt))
+    voided = Given<Office>.get().void_load(edit state, tx.user_id, tx.now, name, version)
+    http.json_of(200, ReceiptReply(voided.id, voided.receipt))
   }))
 }

@@ -1,6 +1,6 @@
 import server/scenarios
 import ./scene {
-  adjust_corn, client, expect_error, expect_json, listed, load_corn, with_callers, with_server,
+  adjust_corn, client, expect_error, expect_json, receipt_ids, load_corn, with_callers, with_server,
 }
 
 with scenarios
@@ -57,7 +57,7 @@ test "a name that only looks like an operator's has none of an operator's rights
     expect_error(client(name).post("/adjustments", own_grain), 403, "forbidden")
     expect_error(client(name).get("/tickets/T0"), 403, "forbidden")
     expect_error(client(name).get("/receipts/1"), 404, "not_found")
-    expect listed(name) == ([], "null")
+    expect receipt_ids(name) == ([], "null")
   })
 }
 

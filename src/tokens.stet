@@ -8,7 +8,7 @@ pub fn from_env() -> config.Tokens {
   tokens = config.tokens_from_env("TOKENS")
   setting = settings.secret("TOKENS") else panic("the library has just read it")
   var seen = Set<Text>()
-  for name in listed_names(setting.expose()) {
+  for name in names_in(setting.expose()) {
     if not seen.add(name) {
       fail config.invalid("TOKENS", "the name {name} is listed twice")
     }
@@ -19,7 +19,7 @@ pub fn from_env() -> config.Tokens {
 
 // The names in a setting that the library has accepted, with any repeats, which `Tokens.names`
 // leaves out. It's either name:token pairs, or a JSON object that maps each token to a name.
-fn listed_names(setting: Str) -> List<Text> {
+fn names_in(setting: Str) -> List<Text> {
   if not setting.trim().starts_with("\{") {
     return setting.split(',').map(pair => copy pair.cut(':').0)
   }

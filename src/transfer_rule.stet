@@ -5,6 +5,8 @@ part of state
 // Who made this receipt, if it came from a transfer. Only a holder transfers, and a receipt never
 // changes its holder.
 spec fn State.sender_of(self, id: Int) -> Text? {
+  // `row` only takes a key that fits in code's Int, as a stored `parent` does. `id` comes from a
+  // proof's count, which has no such bound, and `contents().get` takes any number.
   parent = @receipts.contents().get(id)?.parent else return none
   @receipts.row(parent)?.holder
 }

@@ -11,7 +11,7 @@ import ./main as office_main
 import ./office { Limits }
 import ./receipt { Receipt, Terms }
 import ./scene {
-  client, entry_ids, expect_entries, expect_error, listed, load_corn, release, tokens_setting,
+  client, entry_ids, expect_entries, expect_error, receipt_ids, load_corn, release, tokens_setting,
   transfer, void, with_server, withdraw,
 }
 import ./ticket { Load, LoadRecord, Ticket }
@@ -74,7 +74,7 @@ fn old_load(holder: Str, receipt: Int) -> Ticket {
 
 // Receipts 1, 2 and 3 are Bob's, Cy's and Dee's. Bob has made four transfers, Cy two and Dee none.
 fn add_old_rows(edit state: OldState) {
-  parties: Set<Text> = Set.of(["bob", "cy", "dee"])
+  callers: Set<Text> = Set.of(["bob", "cy", "dee"])
   var ledger = Ledger()
   for at, holder in ["bob", "cy", "dee"] {
     state.receipts.insert(at + 1, Receipt(:corn, 1, holder, 100))
@@ -93,13 +93,13 @@ fn add_old_rows(edit state: OldState) {
   ] {
     var receipt = state.receipts.get(id) else panic("each comes after its parent")
     terms = Terms { version: receipt.version, kg }
-    part = receipt.transfer(id, copy receipt.holder, terms, to, parties)
+    part = receipt.transfer(id, copy receipt.holder, terms, to, callers)
     state.receipts.put(id, receipt)
     state.receipts.insert(state.receipts.size() + 1, part)
   }
 
   loan = Terms { version: 1, kg: 4 }
-  expect state.receipts.update(6, receipt => receipt.pledge_to("dee", loan, "cy", parties))
+  expect state.receipts.update(6, receipt => receipt.pledge_to("dee", loan, "cy", callers))
 }
 
 fn save_old_data() -> u8 {
@@ -232,10 +232,10 @@ fn openings() -> List<Text> {
 }
 
 fn expect_old_rows() {
-  expect listed("op-ann").0 == [1, 2, 3, 4, 5, 6, 7, 8, 9]
-  expect listed("bob").0 == [1, 4, 7]
-  expect listed("cy").0 == [2, 5, 6]
-  expect listed("dee").0 == [3, 6, 8, 9]
+  expect receipt_ids("op-ann").0 == [1, 2, 3, 4, 5, 6, 7, 8, 9]
+  expect receipt_ids("bob").0 == [1, 4, 7]
+  expect receipt_ids("cy").0 == [2, 5, 6]
+  expect receipt_ids("dee").0 == [3, 6, 8, 9]
   for at, holder in ["bob", "cy", "dee"] {
     expect client("op-ann").get("/tickets/T-{holder}").int_at("receipt") == at + 1
   }
@@ -253,8 +253,8 @@ test "older receipts are on their parties' pages, and the open ones count toward
     expect [1, 2, 3].map(version => transfer("dee", 3, version, 1, "bob").status())
       == [200, 200, 409]
     expect release("cy", 6, 2, 4).status() == 200
-    expect listed("cy").0 == [2, 5]
-    expect listed("bob").0 == [1, 4, 7, 10, 11]
+    expect receipt_ids("cy").0 == [2, 5]
+    expect receipt_ids("bob").0 == [1, 4, 7, 10, 11]
   })
 }
 
