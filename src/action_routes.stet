@@ -5,11 +5,11 @@ import json { Json }
 import settings { Given }
 import server/http { Later, Request, Response, SignedIn }
 import server/verbs { Verbs }
-import ./fields { Fields, valid }
+import ./fields { Fields, read_id, read_version, valid }
 import ./grain { Amount, GradeList }
 import ./office { Office, Transferred, Withdrawn }
 import ./receipt { Terms }
-import ./receipt_routes { ReceiptReply, read_id }
+import ./receipt_reply { ReceiptReply }
 import ./refusal { Refusal }
 import ./state { database }
 import ./wire { refusing }
@@ -20,10 +20,6 @@ pub fn add_routes(edit router: http.Router<Text>) {
   router.write("POST /receipts/:id/transfer", transfer)
   router.write("POST /receipts/:id/withdraw", withdraw)
 }
-
-type Version = Int where 1 <= it <= 1_000_000_000_000_000
-
-pub fn read_version(fields: Fields) -> Int { valid(Version.of(fields.integer("version"))) }
 
 fn read_terms(fields: Fields) -> Terms {
   Terms { version: read_version(fields), kg: valid(Amount.of(fields.integer("kg"))) }

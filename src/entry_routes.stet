@@ -8,6 +8,7 @@ import ./access { entry_shown_to, visible_entries }
 import ./entry { Entry, Event, Filter, Kind }
 import ./fields { read_digits, valid }
 import ./grain { Amount, Grade, Grain }
+import ./paging { PageLimit, default_limit, page_of, read_limit }
 import ./state { State, database }
 import ./wire { refusing }
 
@@ -43,7 +44,7 @@ fn EntryReply.new(id: Int, entry: Entry) -> EntryReply {
   }
 }
 
-data PageQuery { after: Text = "0", limit: Text = "100", receipt: Text?, kind: Text? }
+data PageQuery { after: Text = "0", limit: Text = default_limit, receipt: Text?, kind: Text? }
 PageQuery is http.Query { null_is_none = false }  // so that an empty filter is refused
 
 fn read_filter(query: PageQuery) -> Filter {
@@ -61,21 +62,17 @@ fn list_entries(caller: SignedIn<Text>, request: Request, query: PageQuery) -> P
   claim if succeeds { page_for returned _ }
 
   after = refusing(() => read_digits(query.after, 0, 1_000_000_000_000_000))
-  limit = refusing(() => read_digits(query.limit, 1, 500))
+  limit = refusing(() => read_limit(query.limit))
   filter = refusing(() => read_filter(query))
   database.read(request, state => page_for(state, caller.id, filter, after, limit))
 }
 
-fn page_for(state: State, caller: Str, filter: Filter, after: Int, limit: Int) -> PageReply {
-  require 1 <= limit <= 500
+fn page_for(state: State, caller: Str, filter: Filter, after: Int, limit: PageLimit) -> PageReply {
   claim every shown in result.entries {
     entry_shown_to(caller, state, shown.id) is some(entry) and shown == EntryReply(shown.id, entry)
   }
 
-  // The extra one tells whether more follow.
-  found = visible_entries(state, caller, filter, after, limit + 1)
-  PageReply {
-    entries: found.first_items(limit).map(((id, entry)) => EntryReply(id, entry)),
-    next: if found.size > limit { found[limit - 1].0 } else { none },
-  }
+  (entries, next) =
+    page_of(limit, count => visible_entries(state, caller, filter, after, count), EntryReply.new)
+  PageReply { entries, next }
 }

@@ -1,5 +1,5 @@
-// Reads a request's JSON body, with lines 5 to 7 of the spec's list of failures. This is done by
-// hand because the spec takes 1.0 and 1e2 for integers, which a typed body doesn't.
+// Reads a request's values, with lines 5 to 8 of the spec's list of failures. A JSON body is read
+// by hand because the spec takes 1.0 and 1e2 for integers, which a typed body doesn't.
 import json
 import ./refusal { Refusal }
 
@@ -34,6 +34,15 @@ pub fn Fields.integer(self, name: Str) -> Int {
 
 // Refuses a value that didn't fit its type, as in `valid(Grade.of(number))`.
 pub fn valid<T>(take value: T?) -> T { value else fail Refusal.bad_field }
+
+type Version = Int where 1 <= it <= 1_000_000_000_000_000
+
+pub fn read_version(fields: Fields) -> Int { valid(Version.of(fields.integer("version"))) }
+
+// An id in a path has one spelling, so +1 and 01 are malformed.
+pub fn read_id(text: Str) -> Int {
+  if text.to_int() is some(id) and "{id}" == text { id } else { fail Refusal.not_found }
+}
 
 // Reads a query parameter that's a number.
 pub fn read_digits(text: Str, least: Int, most: Int) -> Int {

@@ -5,12 +5,11 @@ import settings { Given }
 import server/http { Created, Later, Reply, Request, Response, SignedIn }
 import server/verbs { Verbs }
 import ./access { check_operator }
-import ./action_routes { read_version }
 import ./cover { Adjustment }
-import ./fields { Fields, valid }
+import ./fields { Fields, read_version, valid }
 import ./grain { Amount, Grade, Grain, Moisture }
 import ./office { Office }
-import ./receipt_routes { ReceiptReply }
+import ./receipt_reply { ReceiptReply }
 import ./refusal { Refusal }
 import ./state { database }
 import ./ticket { GrossKg, Load, TareKg, Ticket, TicketId }
