@@ -1,18 +1,17 @@
-// The routes that act on a receipt. Each reads its id `Later`, because a bad body is refused before
-// a malformed id.
+// The routes that act on a receipt.
 import format
 import json { Json }
-import settings { Given }
-import server/http { Later, Request, Response, SignedIn }
+import server/http { Body, Later, Request, Response, SignedIn }
+import server/saved_state { Tx }
 import server/verbs { Verbs }
 import ./fields { Fields, read_id, read_version, valid }
 import ./grain { Amount, GradeList }
-import ./office { Office, Transferred, Withdrawn }
+import ./office { Office }
 import ./receipt { Terms }
 import ./receipt_reply { ReceiptReply }
 import ./refusal { Refusal }
-import ./state { database }
-import ./wire { refusing }
+import ./state { State }
+import ./wire { refusing, save }
 
 pub fn add_routes(edit router: http.Router<Text>) {
   router.write("POST /receipts/:id/pledge", pledge)
@@ -21,75 +20,71 @@ pub fn add_routes(edit router: http.Router<Text>) {
   router.write("POST /receipts/:id/withdraw", withdraw)
 }
 
-fn read_terms(fields: Fields) -> Terms {
-  Terms { version: read_version(fields), kg: valid(Amount.of(fields.integer("kg"))) }
-}
-
-fn pledge(caller: SignedIn<Text>, request: Request, id: Later<Text>, body: http.Body) -> Response {
+fn pledge(caller: SignedIn<Text>, request: Request, id: Later<Text>, body: Body) -> Response {
   refusing(() => {
-    fields = Fields(body.bytes, ["version", "lender", "kg"])
-    (terms, lender) = (read_terms(fields), fields.text("lender"))
+    (terms, lender) = read_terms_with("lender", body)
     if lender == caller.id { fail Refusal.bad_field }
-    number = read_id(id.read())
-    database.write(request, caller, (state, tx) => refusing(() => {
-      receipt = Given<Office>.get().pledge(edit state, tx.user_id, tx.now, number, terms, lender)
-      http.json_of(200, ReceiptReply(number, receipt))
-    }))
+    act(request, caller, id, (office, state, tx, number) => {
+      ReceiptReply(number, office.pledge(edit state, tx.user_id, tx.now, number, terms, lender))
+    })
   })
 }
 
-fn release(caller: SignedIn<Text>, request: Request, id: Later<Text>, body: http.Body) -> Response {
+fn release(caller: SignedIn<Text>, request: Request, id: Later<Text>, body: Body) -> Response {
   refusing(() => {
-    terms = read_terms(Fields(body.bytes, ["version", "kg"]))
-    number = read_id(id.read())
-    database.write(request, caller, (state, tx) => refusing(() => {
-      receipt = Given<Office>.get().release(edit state, tx.user_id, tx.now, number, terms)
-      http.json_of(200, ReceiptReply(number, receipt))
-    }))
+    terms = read_terms(body)
+    act(request, caller, id, (office, state, tx, number) => {
+      ReceiptReply(number, office.release(edit state, tx.user_id, tx.now, number, terms))
+    })
   })
 }
 
 data TransferReply is Json { receipt: format.Flat<ReceiptReply>, new_receipt: Int }
 
-fn transfer(
-  caller: SignedIn<Text>,
-  request: Request,
-  id: Later<Text>,
-  body: http.Body,
-) -> Response {
+fn transfer(caller: SignedIn<Text>, request: Request, id: Later<Text>, body: Body) -> Response {
   refusing(() => {
-    fields = Fields(body.bytes, ["version", "to", "kg"])
-    (terms, to) = (read_terms(fields), fields.text("to"))
-    number = read_id(id.read())
-    database.write(request, caller, (state, tx) => refusing(() => {
-      Transferred { receipt, new_receipt } =
-        Given<Office>.get().transfer(edit state, tx.user_id, tx.now, number, terms, to)
-      http.json_of(200, TransferReply {
-        receipt: format.Flat(ReceiptReply(number, receipt)),
-        new_receipt,
-      })
-    }))
+    (terms, to) = read_terms_with("to", body)
+    act(request, caller, id, (office, state, tx, number) => {
+      done = office.transfer(edit state, tx.user_id, tx.now, number, terms, to)
+      receipt = format.Flat(ReceiptReply(number, done.receipt))
+      TransferReply { receipt, new_receipt: done.new_receipt }
+    })
   })
 }
 
 data WithdrawalReply is Json { receipt: format.Flat<ReceiptReply>, drawn: GradeList }
 
-fn withdraw(
-  caller: SignedIn<Text>,
-  request: Request,
-  id: Later<Text>,
-  body: http.Body,
-) -> Response {
+fn withdraw(caller: SignedIn<Text>, request: Request, id: Later<Text>, body: Body) -> Response {
   refusing(() => {
-    terms = read_terms(Fields(body.bytes, ["version", "kg"]))
-    number = read_id(id.read())
-    database.write(request, caller, (state, tx) => refusing(() => {
-      Withdrawn { receipt, drawn } =
-        Given<Office>.get().withdraw(edit state, tx.user_id, tx.now, number, terms)
-      http.json_of(200, WithdrawalReply {
-        receipt: format.Flat(ReceiptReply(number, receipt)),
-        drawn,
-      })
-    }))
+    terms = read_terms(body)
+    act(request, caller, id, (office, state, tx, number) => {
+      done = office.withdraw(edit state, tx.user_id, tx.now, number, terms)
+      receipt = format.Flat(ReceiptReply(number, done.receipt))
+      WithdrawalReply { receipt, drawn: done.drawn }
+    })
   })
+}
+
+// Runs an action on the receipt in the path, and answers with its result. The id is only read now,
+// because a bad body is refused before a malformed id.
+fn act<Reply: Json + Owned>(
+  request: Request,
+  caller: SignedIn<Text>,
+  id: Later<Text>,
+  action: fn(Office, edit State, Tx, Int) -> Reply fails Refusal,
+) -> Response {
+  number = read_id(id.read())
+  save(request, caller, 200, (office, state, tx) => action(office, edit state, tx, number))
+}
+
+fn read_terms(body: Body) -> Terms { terms_in(Fields(body.bytes, ["version", "kg"])) }
+
+// Also returns the name in the field `party`.
+fn read_terms_with(party: Str, body: Body) -> (Terms, Text) {
+  fields = Fields(body.bytes, ["version", party, "kg"])
+  (terms_in(fields), fields.text(party))
+}
+
+fn terms_in(fields: Fields) -> Terms {
+  Terms { version: read_version(fields), kg: valid(Amount.of(fields.integer("kg"))) }
 }

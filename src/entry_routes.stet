@@ -61,10 +61,12 @@ fn list_entries(caller: SignedIn<Text>, request: Request, query: PageQuery) -> P
   claim before page_for(_, viewer, _, _, _) { viewer == caller.id }
   claim if succeeds { page_for returned _ }
 
-  after = refusing(() => read_digits(query.after, 0, 1_000_000_000_000_000))
-  limit = refusing(() => read_limit(query.limit))
-  filter = refusing(() => read_filter(query))
-  database.read(request, state => page_for(state, caller.id, filter, after, limit))
+  refusing(() => {
+    after = read_digits(query.after, 0, 1_000_000_000_000_000)
+    limit = read_limit(query.limit)
+    filter = read_filter(query)
+    database.read(request, state => page_for(state, caller.id, filter, after, limit))
+  })
 }
 
 fn page_for(state: State, caller: Str, filter: Filter, after: Int, limit: PageLimit) -> PageReply {

@@ -33,9 +33,11 @@ fn list_receipts(caller: SignedIn<Text>, request: Request, query: PageQuery) -> 
   claim before page_for(_, viewer, _, _) { viewer == caller.id }
   claim if succeeds { page_for returned _ }
 
-  after = refusing(() => read_digits(query.after, 0, 1_000_000))
-  limit = refusing(() => read_limit(query.limit))
-  database.read(request, state => page_for(state, caller.id, after, limit))
+  refusing(() => {
+    after = read_digits(query.after, 0, 1_000_000)
+    limit = read_limit(query.limit)
+    database.read(request, state => page_for(state, caller.id, after, limit))
+  })
 }
 
 // The claims settle the whole page from what the caller may see, so it can tell them nothing else.

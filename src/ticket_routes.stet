@@ -1,19 +1,17 @@
 // The routes for operators.
 import format
 import json { Json }
-import settings { Given }
-import server/http { Created, Later, Reply, Request, Response, SignedIn }
+import server/http { Body, Later, Request, Response, SignedIn }
 import server/verbs { Verbs }
 import ./access { check_operator }
 import ./cover { Adjustment }
 import ./fields { Fields, read_version, valid }
 import ./grain { Amount, Grade, Grain, Moisture }
-import ./office { Office }
 import ./receipt_reply { ReceiptReply }
 import ./refusal { Refusal }
 import ./state { database }
 import ./ticket { GrossKg, Load, TareKg, Ticket, TicketId }
-import ./wire { refusing }
+import ./wire { refusing, save }
 
 pub fn add_routes(edit router: http.Router<Text>) {
   router.write("POST /loads", add_load)
@@ -37,12 +35,13 @@ Operator is verbs.Caller<Text> {
 
 data TicketReply is Json { ticket: Text, record: format.Flat<Ticket> }
 
-fn add_load(operator: Operator, request: Request, body: http.Body) -> Response {
-  (ticket, load) = refusing(() => read_load(body.bytes))
-  database.write(request, operator.by, (state, tx) => {
-    record =
-      refusing(() => Given<Office>.get().take_load(edit state, tx.user_id, tx.now, ticket, load))
-    Created(TicketReply { ticket, record: format.Flat(record) }).respond()
+fn add_load(operator: Operator, request: Request, body: Body) -> Response {
+  refusing(() => {
+    (ticket, load) = read_load(body.bytes)
+    save(request, operator.by, 201, (office, state, tx) => {
+      record = office.take_load(edit state, tx.user_id, tx.now, ticket, load)
+      TicketReply { ticket, record: format.Flat(record) }
+    })
   })
 }
 
@@ -63,12 +62,13 @@ fn read_load(body: [u8]) -> (TicketId, Load) {
   (valid(TicketId.of(fields.text("ticket"))), load)
 }
 
-fn add_adjustment(operator: Operator, request: Request, body: http.Body) -> Response {
-  (ticket, grain, change) = refusing(() => read_adjustment(body.bytes))
-  database.write(request, operator.by, (state, tx) => {
-    record =
-      refusing(() => Given<Office>.get().adjust(edit state, tx.user_id, ticket, grain, change))
-    Created(TicketReply { ticket, record: format.Flat(record) }).respond()
+fn add_adjustment(operator: Operator, request: Request, body: Body) -> Response {
+  refusing(() => {
+    (ticket, grain, change) = read_adjustment(body.bytes)
+    save(request, operator.by, 201, (office, state, tx) => {
+      record = office.adjust(edit state, tx.user_id, ticket, grain, change)
+      TicketReply { ticket, record: format.Flat(record) }
+    })
   })
 }
 
@@ -96,16 +96,13 @@ fn show_ticket(_: Operator, request: Request, ticket: Str) -> TicketReply {
 }
 
 // The ticket is read `Later`, because a bad body is refused before a malformed ticket.
-fn void_load(
-  operator: Operator,
-  request: Request,
-  ticket: Later<Text>,
-  body: http.Body,
-) -> Response {
-  version = refusing(() => read_version(Fields(body.bytes, ["version"])))
-  name = ticket.read()
-  database.write(request, operator.by, (state, tx) => refusing(() => {
-    voided = Given<Office>.get().void_load(edit state, tx.user_id, tx.now, name, version)
-    http.json_of(200, ReceiptReply(voided.id, voided.receipt))
-  }))
+fn void_load(operator: Operator, request: Request, ticket: Later<Text>, body: Body) -> Response {
+  refusing(() => {
+    version = read_version(Fields(body.bytes, ["version"]))
+    name = ticket.read()
+    save(request, operator.by, 200, (office, state, tx) => {
+      voided = office.void_load(edit state, tx.user_id, tx.now, name, version)
+      ReceiptReply(voided.id, voided.receipt)
+    })
+  })
 }

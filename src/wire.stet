@@ -1,8 +1,13 @@
-// What all routes have in common: the checks that come before a handler, and the form of an error.
+// What all routes have in common: the checks that come before a handler, how a change is made, and
+// the form of an error.
 import error
-import json
-import server/http { Request, Response }
+import json { Json }
+import settings { Given }
+import server/http { Request, Response, SignedIn }
+import server/saved_state { Tx }
+import ./office { Office }
 import ./refusal { Refusal }
+import ./state { State, database }
 
 pub const max_body = 16_384
 
@@ -21,9 +26,24 @@ pub SpecOrder is http.Order<Text> {
   }
 }
 
-// Runs a handler's work, and turns its refusal into the server's kind of failure.
+// Runs `work`, and turns its refusal into the server's kind of failure, since a handler can't fail
+// with a type of ours. So each handler wraps its whole body in this, once.
 pub fn refusing<T: Owned>(work: fn() -> T fails Refusal | error.Error) -> T {
   work() catch Refusal(refusal) { fail error.new(refusal.status, code: "{refusal}") }
+}
+
+// Makes a route's change to the office, and answers with this status and the change's result.
+pub fn save<Reply: Json + Owned>(
+  request: Request,
+  caller: SignedIn<Text>,
+  status: u16,
+  change: fn(Office, edit State, Tx) -> Reply fails Refusal,
+) -> Response {
+  // The store can't pass on a Refusal either, so one from `change` never reaches the handler's own
+  // `refusing`.
+  database.write(request, caller, (state, tx) => refusing(() => {
+    http.json_of(status, change(Given<Office>.get(), edit state, tx))
+  }))
 }
 
 pub fn render_error(_request: Request, failure: error.Error) -> Response {
