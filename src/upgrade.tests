@@ -1,5 +1,5 @@
-// Starts the server on data that earlier releases saved. They all kept tickets and receipts in
-// memory. The first two had no register, and the first had no counts of transfers either.
+// Starts the server on data that earlier releases saved. The table at the top of upgrade.stet says
+// what each kind of data lacks, and this file goes by its names.
 import format
 import settings
 import server/saved_state { Tx }
@@ -18,35 +18,37 @@ import ./ticket { Load, LoadRecord, Ticket }
 
 with scenarios
 
-// The tables that the first release stored. Indexes aren't saved.
-type OldState {
+// In the order of their releases.
+type OlderData = before_counts | before_register | before_catalog
+
+// The tables that each had. The indexes of a table in memory aren't saved.
+type BeforeCounts {
   ledgers: store.Table<Text, Ledger> = store.Table(),
   tickets: store.Table<Text, Ticket> = store.Table(),
   receipts: store.Table<Int, Receipt> = store.Table(),
 }
 
-OldState is store.Tables
+BeforeCounts is store.Tables
 
-OldState is saved_state.Stored {
-  fn rules(_before: OldState, _after: OldState, edit _tx: Tx) {}
+BeforeCounts is saved_state.Stored {
+  fn rules(_before: BeforeCounts, _after: BeforeCounts, edit _tx: Tx) {}
 }
 
-// The second release's.
-type CountedState {
+type BeforeRegister {
   ledgers: store.Table<Text, Ledger> = store.Table(),
   tickets: store.Table<Text, Ticket> = store.Table(),
   receipts: store.Table<Int, Receipt> = store.Table(),
   transfers: store.Table<Text, Int> = store.Table(),
 }
 
-CountedState is store.Tables
+BeforeRegister is store.Tables
 
-CountedState is saved_state.Stored {
-  fn rules(_before: CountedState, _after: CountedState, edit _tx: Tx) {}
+BeforeRegister is saved_state.Stored {
+  fn rules(_before: BeforeRegister, _after: BeforeRegister, edit _tx: Tx) {}
 }
 
-// The third and fourth releases', but for the entries' indexes, which the next start builds.
-type RegisterState {
+// This leaves out the entries' indexes, which the next start builds.
+type BeforeCatalog {
   ledgers: store.Table<Text, Ledger> = store.Table(),
   tickets: store.Table<Text, Ticket> = store.Table(),
   receipts: store.Table<Int, Receipt> = store.Table(),
@@ -54,10 +56,10 @@ type RegisterState {
   entries: store.Table<Int, Entry, store.OnDisk> = store.Table(),
 }
 
-RegisterState is store.Tables
+BeforeCatalog is store.Tables
 
-RegisterState is saved_state.Stored {
-  fn rules(_before: RegisterState, _after: RegisterState, edit _tx: Tx) {}
+BeforeCatalog is saved_state.Stored {
+  fn rules(_before: BeforeCatalog, _after: BeforeCatalog, edit _tx: Tx) {}
 }
 
 fn old_load(holder: Str, receipt: Int) -> Ticket {
@@ -73,7 +75,7 @@ fn old_load(holder: Str, receipt: Int) -> Ticket {
 }
 
 // Receipts 1, 2 and 3 are Bob's, Cy's and Dee's. Bob has made four transfers, Cy two and Dee none.
-fn add_old_rows(edit state: OldState) {
+fn add_old_rows(edit state: BeforeCounts) {
   callers: Set<Text> = Set.of(["bob", "cy", "dee"])
   var ledger = Ledger()
   for at, holder in ["bob", "cy", "dee"] {
@@ -102,8 +104,8 @@ fn add_old_rows(edit state: OldState) {
   expect state.receipts.update(6, receipt => receipt.pledge_to("dee", loan, "cy", callers))
 }
 
-fn save_old_data() -> u8 {
-  older = saved_state.Database<OldState>.new()
+fn save_before_counts() -> u8 {
+  older = saved_state.Database<BeforeCounts>.new()
   with saved_state.Store = older.open() {
     older.change(rules.no_caller(), (state, _) => add_old_rows(edit state))
   }
@@ -111,8 +113,8 @@ fn save_old_data() -> u8 {
   0
 }
 
-fn save_counts() -> u8 {
-  older = saved_state.Database<CountedState>.new()
+fn save_before_register() -> u8 {
+  older = saved_state.Database<BeforeRegister>.new()
   with saved_state.Store = older.open() {
     older.change(rules.no_caller(), (state, _) => {
       state.transfers.put("bob", 4)
@@ -124,8 +126,8 @@ fn save_counts() -> u8 {
 }
 
 // Writes the openings under a clock that's ten years ahead.
-fn save_register() -> u8 {
-  older = saved_state.Database<RegisterState>.new()
+fn save_before_catalog() -> u8 {
+  older = saved_state.Database<BeforeCatalog>.new()
   with saved_state.Store = saved_state_disk.open(older) {
     older.change(rules.no_caller(), (state, tx) => {
       for (id, receipt) in state.receipts.all().to_list() {
@@ -151,18 +153,12 @@ fn save_register() -> u8 {
   0
 }
 
-fn run_release(name: Str) -> u8 {
-  match name {
-    "old" => save_old_data()
-    "counting" => save_counts()
-    else => save_register()
-  }
-}
-
-// Has the releases after the first, up to this one, open the data in turn.
-fn upgrade_to(release: Int) {
-  for program in ["counting", "register"].first_items(release - 1) {
-    expect run_command("", program: program).exit_code == 0
+// Does what the release that saved this kind of data did, given the data of the release before it.
+fn save_older(name: Str) -> u8 {
+  match OlderData.from_name(name) else panic("the scenes run no other program") {
+    :before_counts => save_before_counts()
+    :before_register => save_before_register()
+    :before_catalog => save_before_catalog()
   }
 }
 
@@ -176,14 +172,17 @@ fn main() {
 }
 
 // The scene starts the server itself.
-fn with_old_data(scene: fn()) {
+fn with_older(saved: OlderData, scene: fn()) {
   scenarios.run(
     main,
     autostart: false,
     settings: [tokens_setting(["op-ann", "bob", "cy", "dee"])],
-    other_programs: name => run_release(name) catch _ { 1 },
+    other_programs: name => save_older(name) catch _ { 1 },
     () => {
-      expect run_command("", program: "old").exit_code == 0
+      for older in OlderData.all.first_items(Int(saved) + 1) {
+        expect run_command("", program: older.name).exit_code == 0
+      }
+
       scene()
     },
   )
@@ -242,8 +241,7 @@ fn expect_old_rows() {
 }
 
 test "older receipts are on their parties' pages, and the open ones count toward the limit" {
-  with_old_data(() => {
-    upgrade_to(each(1, 2, 3))
+  with_older(each(OlderData.all), () => {
     for _ in 0..each(1, 2) { start_up(["OPEN_RECEIPTS=4"]) }
     expect_old_rows()
     expect_error(load_corn("T-bob", "bob", 1, 10), 409, "duplicate_ticket")
@@ -259,8 +257,7 @@ test "older receipts are on their parties' pages, and the open ones count toward
 }
 
 test "a register that's already misdated keeps its times, and goes on with today's" {
-  with_old_data(() => {
-    upgrade_to(3)
+  with_older(:before_catalog, () => {
     start_up([])
     expect load_corn("T1", "bob", 1, 10).status() == 201
     page = client("op-ann").get("/entries")
@@ -271,7 +268,7 @@ test "a register that's already misdated keeps its times, and goes on with today
 }
 
 test "older transfers count, once, and a caller who's past the limit can do all else" {
-  with_old_data(() => {
+  with_older(:before_counts, () => {
     for _ in 0..each(1, 2) { start_up([]) }
     expect everyones_transfers_left() == [0, 1, 3]
     start_up([])
@@ -282,7 +279,7 @@ test "older transfers count, once, and a caller who's past the limit can do all 
 }
 
 test "they count for a name that isn't in TOKENS at the first start" {
-  with_old_data(() => {
+  with_older(:before_counts, () => {
     start_up([tokens_setting(["op-ann", "dee"])])
     expect transfer("dee", 3, 1, 1, "dee").status() == 200
     start_up([tokens_setting(["op-ann", "bob", "cy", "dee"])])
@@ -292,8 +289,7 @@ test "they count for a name that isn't in TOKENS at the first start" {
 
 test "whatever fails during the first start, no row is lost, and each count and opening is made once" {
   set_time_limit(300s)
-  with_old_data(() => {
-    upgrade_to(each(1, 3))
+  with_older(each(OlderData.before_counts, OlderData.before_catalog), () => {
     simulate(() => start_up([]))
     power_loss()
     start_up([])
@@ -304,7 +300,7 @@ test "whatever fails during the first start, no row is lost, and each count and 
 }
 
 test "once they're counted, it starts on a full disk" {
-  with_old_data(() => {
+  with_older(:before_counts, () => {
     start_up([])
     kill()
     set_disk_fault(:full)
@@ -315,8 +311,7 @@ test "once they're counted, it starts on a full disk" {
 }
 
 test "each open receipt gets one opening, as it stood, whichever release saved it" {
-  with_old_data(() => {
-    upgrade_to(each(1, 2, 3))
+  with_older(each(OlderData.all), () => {
     for _ in 0..each(1, 2) { start_up([]) }
     expect_entries("op-ann", "", none, openings())
 
@@ -334,7 +329,7 @@ test "each open receipt gets one opening, as it stood, whichever release saved i
 }
 
 test "a load from before the register can be voided, unless it was spent back then" {
-  with_old_data(() => {
+  with_older(:before_counts, () => {
     start_up([])
     expect_error(void("op-ann", "T-cy", 2), 409, "spent")
     expect void("op-ann", "T-dee", 1).text_at("status") == "closed"
