@@ -103,8 +103,12 @@ fn page_ids(caller: Str, list: Str, query: Str) -> (List<Int>, Text) {
 pub fn timeless_entries(caller: Str, query: Str = "") -> Text {
   page = client(caller).get("/entries{query}")
   expect page.status() == 200
-  var text = sorted_json(page.body)
-  for entry in json.parse(page.body).at("entries").items() {
+  without_times(page.body)
+}
+
+pub fn without_times(page: Str) -> Text {
+  var text = sorted_json(page)
+  for entry in json.parse(page).at("entries").items() {
     text = text.replace("\"at\":{json.quote(entry.at("at").text())},", "")
   }
 
@@ -126,7 +130,7 @@ pub fn expect_error(reply: Reply, status: Int, word: Str) {
   expect_json(reply, status, json.object().put("error", word).finish())
 }
 
-fn sorted_json(text: Str) -> Text {
+pub fn sorted_json(text: Str) -> Text {
   var sorted = ""
   json.parse(text).root().write_sorted_json(edit sorted)
   sorted
