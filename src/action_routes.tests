@@ -34,23 +34,6 @@ test "pledges to one lender add up, and the lender sees the receipt until the la
   })
 }
 
-test "an action's body is judged before its id" {
-  with_server(() => {
-    for id in ["9", "x", "%ff", "a%2Fb"] {
-      path = "/receipts/{id}/release"
-      expect_error(client("bob").post(path, ""), 400, "bad_json")
-      expect_error(client("bob").post(path, `{"version":0}`), 400, "missing_field")
-      expect_error(client("bob").post(path, `{"version":0,"kg":1}`), 400, "bad_field")
-      expect_error(
-        client("bob").post(path, `{"version":1000000000000001,"kg":1}`),
-        400,
-        "bad_field",
-      )
-      expect_error(client("bob").post(path, `{"version":1e15,"kg":1e8}`), 404, "not_found")
-    }
-  })
-}
-
 test "a pledge's refusals come in the spec's order" {
   with_receipt(() => {
     _ = scene.pledge("bob", 1, 1, 60, "cy")

@@ -1,28 +1,35 @@
 // Tries every field of every POST against the spec's list of values, and lines 5 to 8 of its list
 // of failures. Each route names its own fields, so one route's tests say nothing of another's.
 import server/scenarios
-import ./scene { client, expect_error, with_server }
+import ./scene { client, expect_error, load_corn, with_server }
 
 with scenarios
 
 // A field's name, and its value as JSON.
 type Field = (Text, Text)
 
+const unknown_ids: List<Text> = ["9", "x", "%ff", "a%2Fb"]
+
 // Returns each route's path, with a body that's well formed. An action's id and a void's ticket
-// are malformed, which is judged after the body.
+// are unknown or malformed, which is judged after the body.
 fn requests() -> List<(Text, List<Field>)> {
   terms: List<Field> = [("version", "1"), ("kg", "1")]
   filed: List<Field> = [("ticket", `"T1"`), ("grain", `"corn"`)]
   weights: List<Field> = [("gross_kg", "9"), ("tare_kg", "0"), ("moisture", "0")]
-  [
+  var found: List<(Text, List<Field>)> = [
     ("/loads", filed + weights + [("holder", `"bob"`), ("grade", "1")]),
     ("/adjustments", filed + [("from_grade", "null"), ("to_grade", "1"), ("kg", "1")]),
     ("/tickets/%ff/void", [("version", "1")]),
-    ("/receipts/x/pledge", terms + [("lender", `"cy"`)]),
-    ("/receipts/x/release", terms),
-    ("/receipts/x/transfer", terms + [("to", `"cy"`)]),
-    ("/receipts/x/withdraw", terms),
   ]
+
+  for id in unknown_ids {
+    found.push(("/receipts/{id}/pledge", terms + [("lender", `"cy"`)]))
+    found.push(("/receipts/{id}/release", terms))
+    found.push(("/receipts/{id}/transfer", terms + [("to", `"cy"`)]))
+    found.push(("/receipts/{id}/withdraw", terms))
+  }
+
+  found
 }
 
 fn bad_values(name: Str) -> List<Text> {
@@ -49,7 +56,10 @@ fn post(path: Str, fields: [Field]) -> scenarios.Reply {
 test "every field is required, and is held to its type and range" {
   (path, fields) = each(requests())
   with_server(() => {
-    expect_error(client("op-ann").post(path, "[]"), 400, "bad_json")
+    for body in ["", "[]"] {
+      expect_error(client("op-ann").post(path, body), 400, "bad_json")
+    }
+
     for (name, _) in fields {
       others = fields.filter(field => field.0 != name)
       expect_error(post(path, others), 400, "missing_field")
@@ -68,7 +78,7 @@ test "a ticket has ASCII letters, digits and hyphens, and nothing else" {
   allowed = "ABCDEFGHIJKLMNOPQRSTUVWXYZabcdefghijklmnopqrstuvwxyz0123456789-"
   with_server(() => {
     for byte in 0..256 {
-      reply = scene.load_corn("T{Char(u8(byte))}", "bob", 1, 5)
+      reply = load_corn("T{Char(u8(byte))}", "bob", 1, 5)
       if allowed.bytes.has(u8(byte)) {
         expect reply.status() == 201
       } else {
@@ -78,12 +88,22 @@ test "a ticket has ASCII letters, digits and hyphens, and nothing else" {
   })
 }
 
-test "the largest weights and the wettest grain are accepted" {
+test "the largest weights, the wettest grain and the longest ticket are accepted" {
   with_server(() => {
     load = `{"ticket":"T1","holder":"bob","grain":"soybeans","grade":5,"gross_kg":200000,`
     expect client("op-ann").post("/loads", load + `"tare_kg":0,"moisture":400}`).int_at("kg")
       == 137_931
     heavy_truck = load.replace("T1", "T2") + `"tare_kg":199999,"moisture":130}`
     expect client("op-ann").post("/loads", heavy_truck).int_at("kg") == 1
+    expect load_corn("T".repeat(40), "bob", 5, 200_000).int_at("kg") == 200_000
+  })
+}
+
+test "an action may give the largest version and weight" {
+  with_server(() => {
+    for id in unknown_ids {
+      reply = client("bob").post("/receipts/{id}/release", `{"version":1e15,"kg":1e8}`)
+      expect_error(reply, 404, "not_found")
+    }
   })
 }

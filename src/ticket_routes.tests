@@ -72,34 +72,9 @@ test "a ticket names the operator who sent it, whatever its body says and whoeve
   })
 }
 
-test "a load's fields are held to their ranges" {
-  with_server(() => {
-    expect_error(post_load("[]"), 400, "bad_json")
-    expect_error(post_load(`{"grade":9}`), 400, "missing_field")
-    for (good, bad) in [
-      (`"T1"`, `""`),
-      (`"T1"`, `"T 1"`),
-      (`"T1"`, `"é"`),
-      (`"bob"`, "null"),
-      ("corn", "Corn"),
-      (":2,", ":0,"),
-      (":2,", ":6,"),
-      ("30000", "200001"),
-      ("30000", "10000"),
-      ("10000", "-1"),
-      ("200}", "401}"),
-      ("200}", "-1}"),
-    ] {
-      expect_error(post_load(wet_load.replace(good, bad)), 400, "bad_field")
-    }
-
-    expect_error(load_corn("T".repeat(41), "eve", 1, 1), 400, "bad_field")
-    expect load_corn("T".repeat(40), "bob", 5, 200_000).int_at("kg") == 200_000
-  })
-}
-
 test "a load's refusals come in the spec's order, and use up no ticket or id" {
   with_server(() => {
+    expect_error(load_corn("T".repeat(41), "eve", 1, 1), 400, "bad_field")
     weightless = wet_load.replace("30000", "10001")
     expect_error(post_load(weightless), 422, "zero_weight")
     expect post_load(wet_load).int_at("receipt") == 1
