@@ -1,6 +1,6 @@
-// The spec's answer depends on a call's token, method, path and body, and on no other header. So
-// the same calls are sent with other headers, and have to get the same replies.
-import server/scenarios { BodyType }
+// Host names, and calls from web pages. The spec's answer depends on a call's token, method, path
+// and body, and on no other header. So calls with other headers have to get the same replies.
+import server/scenarios { BodyType, Reply }
 import ./scene { client, expect_error, with_server }
 
 with scenarios
@@ -60,6 +60,19 @@ test "no reply depends on the name that the service is called by" {
   expect_same_replies([("host", name + each("", ":443", ":8080"))])
 }
 
+test "a call by a name with a port gets the spec's refusals" {
+  with_server(() => {
+    for (name, path, status, word) in [
+      ("eve", "/stock/corn", 401, "unauthorized"),
+      ("bob", "/nowhere", 404, "not_found"),
+      ("bob", "/loads", 405, "method_not_allowed"),
+    ] {
+      reply = client(name).with_header("host", "grain.example.com:8080").get(path)
+      expect_error(reply, status, word)
+    }
+  })
+}
+
 // Where a browser says that a call came from.
 fn other_sites() -> List<List<Header>> {
   [
@@ -81,6 +94,25 @@ test "no reply depends on another site's page, if it sends JSON or no cookie" {
     ("", "application/x-www-form-urlencoded"),
   )
   expect_same_replies(each(other_sites()) + [("cookie", cookie), ("content-type", content_type)])
+}
+
+// A page's `fetch` sends a body as plain text unless it names a type.
+fn adjust_from_page(name: Str) -> Reply {
+  client(name)
+    .with_header("origin", "https://office.example.com")
+    .post(
+      "/adjustments",
+      `{"ticket":"A1","grain":"corn","from_grade":null,"to_grade":1,"kg":5}`,
+      :text,
+    )
+}
+
+test "a write from a web page is judged by its token" {
+  with_server(() => {
+    expect adjust_from_page("op-ann").status() == 201
+    expect_error(adjust_from_page("bob"), 403, "forbidden")
+    expect_error(adjust_from_page("eve"), 401, "unauthorized")
+  })
 }
 
 // Even a valid token is refused here, which the spec allows (Failures).

@@ -8,11 +8,11 @@ import ./scene { client, load_corn, pledge, release, transfer, void, with_caller
 with scenarios
 
 // Opal is the outsider, and no operator.
-fn with_server(scene: fn()) { with_callers(["op-ann", "bob", "cy", "dee", "opal"], scene) }
+fn with_outsider(scene: fn()) { with_callers(["op-ann", "bob", "cy", "dee", "opal"], scene) }
 
 // Opal holds receipts 1 and 3, and Bob holds receipt 2. `first` and `second` are the two secrets.
 fn expect_hidden(first: concurrent fn() -> Reply, second: concurrent fn() -> Reply) {
-  two_worlds.run(with_server, worlds => {
+  two_worlds.run(with_outsider, worlds => {
     for at, holder in ["opal", "bob", "opal"] {
       expect load_corn("T{at}", holder, 2, 100).status() == 201
     }

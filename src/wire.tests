@@ -1,4 +1,4 @@
-import server/scenarios { Reply, anonymous }
+import server/scenarios { anonymous }
 import ./scene { client, expect_error, with_server }
 
 with scenarios
@@ -32,37 +32,5 @@ test "the path and the method are judged before the body's size" {
 
     expect_error(client("bob").call("GET", "/stock/rice", large), 413, "too_large")
     expect client("bob").call("GET", "/stock/corn", large[1..]).status() == 200
-  })
-}
-
-test "a call by a name with a port gets the spec's refusals" {
-  with_server(() => {
-    for (name, path, status, word) in [
-      ("eve", "/stock/corn", 401, "unauthorized"),
-      ("bob", "/nowhere", 404, "not_found"),
-      ("bob", "/loads", 405, "method_not_allowed"),
-    ] {
-      reply = client(name).with_header("host", "grain.example.com:8080").get(path)
-      expect_error(reply, status, word)
-    }
-  })
-}
-
-// A page's `fetch` sends a body as plain text unless it names a type.
-fn adjust_from_page(name: Str) -> Reply {
-  client(name)
-    .with_header("origin", "https://office.example.com")
-    .post(
-      "/adjustments",
-      `{"ticket":"A1","grain":"corn","from_grade":null,"to_grade":1,"kg":5}`,
-      :text,
-    )
-}
-
-test "a write from a web page is judged by its token" {
-  with_server(() => {
-    expect adjust_from_page("op-ann").status() == 201
-    expect_error(adjust_from_page("bob"), 403, "forbidden")
-    expect_error(adjust_from_page("eve"), 401, "unauthorized")
   })
 }
