@@ -10,11 +10,10 @@ import sys
 import time
 
 sys.path.insert(0, os.path.join(os.path.dirname(os.path.abspath(__file__)), "..", "test"))
-from harness import Client, Server, at_once
+from harness import LIMIT_REACHED, Client, Server, at_once, long_ticket, pass_to_self
 
 MILLION = 1_000_000
 HOLDERS = [f"holder-{at}" for at in range(100)]
-LIMIT_REACHED = (409, {"error": "limit_reached"})
 
 
 def timed(name, work):
@@ -24,17 +23,13 @@ def timed(name, work):
     return result
 
 
-def ticket(number):
-    return f"{number:040}"
-
-
 def send_load(ann, number):
-    return ann.load(ticket(number), HOLDERS[number % 100], 200_000)
+    return ann.load(long_ticket(number), HOLDERS[number % 100], 200_000)
 
 
 def send_adjustment(ann, number):
     return ann.post(
-        "/adjustments", ticket=ticket(number), grain="corn", from_grade=None, to_grade=1, kg=100_000_000
+        "/adjustments", ticket=long_ticket(number), grain="corn", from_grade=None, to_grade=1, kg=100_000_000
     )
 
 
@@ -60,7 +55,7 @@ def full_of_loads(server):
     ann = Client("op-ann")
     assert ann.load("one-more", "bank", 1) == send_adjustment(ann, MILLION) == LIMIT_REACHED
     assert ann.get("/stock/corn")["outstanding"] == [0, 200_000 * MILLION, 0, 0, 0]
-    assert ann.get(f"/tickets/{ticket(MILLION - 1)}")["kg"] == 200_000
+    assert ann.get(f"/tickets/{long_ticket(MILLION - 1)}")["kg"] == 200_000
     assert timed("every page", lambda: [receipt["id"] for receipt in ann.receipts()]) == list(range(1, MILLION + 1))
 
     last = f"/receipts/{MILLION}"
@@ -72,9 +67,9 @@ def full_of_loads(server):
     assert bank.post(last + "/release", version=2, kg=5)[0] == 200
     assert holder.post(last + "/withdraw", version=3, kg=200_000)[1]["status"] == "closed"
 
-    assert timed("a void", lambda: ann.post(f"/tickets/{ticket(0)}/void", version=1))[1]["status"] == "closed"
+    assert timed("a void", lambda: ann.post(f"/tickets/{long_ticket(0)}/void", version=1))[1]["status"] == "closed"
     assert ann.get("/stock/corn")["received_kg"] == 200_000 * (MILLION - 1)
-    assert [entry["ticket"] for entry in ann.entries("&kind=void")] == [ticket(0)]
+    assert [entry["ticket"] for entry in ann.entries("&kind=void")] == [long_ticket(0)]
 
 
 def full_of_adjustments(server):
@@ -85,20 +80,11 @@ def full_of_adjustments(server):
     assert books["stock"] == [10**14, 0, 0, 0, 0] and books["received_kg"] == 10**14
 
 
-def pass_to_self(holder, receipt, count):
-    """Transfers a whole receipt to its own holder `count` times, and returns the last one."""
-    for _ in range(count):
-        status, reply = holder.post(f"/receipts/{receipt}/transfer", version=1, to=holder.name, kg=1)
-        assert status == 200, (status, reply)
-        receipt = reply["new_receipt"]
-    return receipt
-
-
 def use_up_transfers(name, count):
     """Has this caller make `count` transfers, from 20 loads. Returns one of their open receipts."""
     def work(thread):
         receipt = Client("op-ann").load(f"{name}-{thread}", name, 1)[1]["receipt"]
-        return pass_to_self(Client(name), receipt, count // 20)
+        return pass_to_self(Client(name), receipt, count // 20)[1]
 
     return at_once(20, work)[0]
 

@@ -12,7 +12,7 @@ import sys
 import time
 
 sys.path.insert(0, os.path.join(os.path.dirname(os.path.abspath(__file__)), "..", "test"))
-from harness import Client, Server, at_once, long_name
+from harness import Client, Server, at_once, load_and_pledge, long_name
 
 MILLION = 1_000_000
 WORKERS = 100
@@ -22,12 +22,9 @@ KINDS = ["load", "pledge", "release", "transfer", "withdraw", "opening", "void"]
 
 def write_share(worker):
     """Bob pledges each of his loads, and then his last is pledged and released over and over."""
-    ann, bob = Client(ANN), Client(BOB)
-    for number in range(worker, MILLION - 1, WORKERS):
-        status, record = ann.load(f"{number:040}", BOB, 200_000)
-        assert status == 201, (number, status, record)
-        path = f"/receipts/{record['receipt']}"
-        assert bob.post(path + "/pledge", version=1, lender=BANK, kg=5)[0] == 200
+    bob = Client(BOB)
+    last = load_and_pledge(Client(ANN), bob, BANK, range(worker, MILLION - 1, WORKERS))
+    path = f"/receipts/{last}"
 
     bank = Client(BANK)  # only now, since the server closes a connection that stays idle
     for version in range(2, 2 + MILLION // WORKERS, 2):
@@ -75,9 +72,7 @@ def megabytes(server, pattern):
     return sum(path.stat().st_size for path in pathlib.Path(server.settings["DATA"]).rglob(pattern)) / 1e6
 
 
-server = Server(NAMES)
-server.settings["STET_MEMORY"] = "1G"
-with server:
+with Server(NAMES, memory="1G") as server:
     with multiprocessing.get_context("fork").Pool(4) as pool:
         busy = pool.map(write_shares, range(4))[0]
     assert Client(BOB).post(f"/receipts/{busy}/withdraw", version=10_002, kg=1)[0] == 200

@@ -7,10 +7,9 @@ import pathlib
 import subprocess
 import threading
 
-from harness import Client, Server, at_once
+from harness import LIMIT_REACHED, Client, Server, at_once, pass_to_self
 
 NAMES = ["op-ann", "bob", "cy"]
-LIMIT_REACHED = (409, {"error": "limit_reached"})
 
 
 def largest_body():
@@ -55,18 +54,10 @@ def transfer_limit(server):
     ann = Client("op-ann")
     assert all(ann.load(f"T{at}", "bob", 1)[0] == 201 for at in range(48))
 
-    def pass_to_self(worker):
-        """Returns how many transfers were made, and the receipt that they end with."""
-        bob, receipt = Client("bob"), worker + 1
-        for made in range(2_500):
-            status, reply = bob.post(f"/receipts/{receipt}/transfer", version=1, to="bob", kg=1)
-            if status != 200:
-                assert (status, reply) == LIMIT_REACHED
-                return made, receipt
-            receipt = reply["new_receipt"]
-        return 2_500, receipt
+    def use_up_transfers(worker):
+        return pass_to_self(Client("bob"), worker + 1, 2_500, until_limit=True)
 
-    made, receipts = zip(*at_once(48, pass_to_self))
+    made, receipts = zip(*at_once(48, use_up_transfers))
     assert sum(made) == 100_000, f"Bob made {sum(made)} transfers"
     server.kill()
     server.start()

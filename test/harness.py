@@ -8,6 +8,7 @@ import tempfile
 from concurrent.futures import ThreadPoolExecutor
 
 PORT = int(os.environ["PORT"])
+LIMIT_REACHED = (409, {"error": "limit_reached"})
 
 
 def token(name):
@@ -19,13 +20,23 @@ def long_name(start):
     return f"{start}-{hashlib.sha256(start.encode()).hexdigest()}"[:64]
 
 
-class Server:
-    """Runs the program on a new data folder, for the length of a `with` block."""
+def long_ticket(number):
+    """A ticket of 40 characters, the longest that's allowed."""
+    return f"{number:040}"
 
-    def __init__(self, names):
+
+class Server:
+    """Runs the program on a new data folder, for the length of a `with` block.
+
+    `memory` is its STET_MEMORY, such as "1G".
+    """
+
+    def __init__(self, names, memory=None):
         self.folder = tempfile.TemporaryDirectory()
         tokens = ",".join(f"{name}:{token(name)}" for name in names)
         self.settings = {"PORT": str(PORT), "DATA": self.folder.name + "/data", "TOKENS": tokens}
+        if memory:
+            self.settings["STET_MEMORY"] = memory
 
     def start(self):
         with open(self.folder.name + "/log", "ab") as log:
@@ -108,6 +119,29 @@ class Client:
             page = self.get(f"/{name}?after={after}&limit=500{filters}")
             yield from page[name]
             after = page["next"]
+
+
+def pass_to_self(holder, receipt, count, until_limit=False):
+    """Transfers a receipt of 1 kg to its own holder `count` times, or with `until_limit` until a
+    limit refuses that. Returns how many transfers were made, and the receipt that they end with."""
+    for made in range(count):
+        status, reply = holder.post(f"/receipts/{receipt}/transfer", version=1, to=holder.name, kg=1)
+        if until_limit and (status, reply) == LIMIT_REACHED:
+            return made, receipt
+        assert status == 200, (status, reply)
+        receipt = reply["new_receipt"]
+    return count, receipt
+
+
+def load_and_pledge(operator, holder, lender, numbers):
+    """Weighs in the largest load under each number's ticket, and has its holder pledge 5 kg of it
+    to the name `lender`. Returns the last receipt's id."""
+    for number in numbers:
+        status, record = operator.load(long_ticket(number), holder.name, 200_000)
+        assert status == 201, (number, status, record)
+        status, reply = holder.post(f"/receipts/{record['receipt']}/pledge", version=1, lender=lender, kg=5)
+        assert status == 200, (number, status, reply)
+    return record["receipt"]
 
 
 def at_once(count, work):

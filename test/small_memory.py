@@ -3,7 +3,7 @@
 
 slow/long_register.py does so at full size.
 """
-from harness import Client, Server, at_once, long_name
+from harness import Client, Server, at_once, load_and_pledge, long_name
 
 WORKERS = 25
 ANN, BANK = long_name("op-ann"), long_name("bank")
@@ -11,17 +11,10 @@ HOLDERS = [long_name(f"holder-{at}") for at in range(WORKERS)]
 
 
 def pledge_loads(worker):
-    ann, holder = Client(ANN), Client(HOLDERS[worker])
-    for number in range(worker, 71_500, WORKERS):
-        status, record = ann.load(f"{number:040}", holder.name, 200_000)
-        assert status == 201, (number, status, record)
-        status, reply = holder.post(f"/receipts/{record['receipt']}/pledge", version=1, lender=BANK, kg=5)
-        assert status == 200, (number, status, reply)
+    load_and_pledge(Client(ANN), Client(HOLDERS[worker]), BANK, range(worker, 71_500, WORKERS))
 
 
-server = Server([ANN, BANK] + HOLDERS)
-server.settings["STET_MEMORY"] = "64M"
-with server:
+with Server([ANN, BANK] + HOLDERS, memory="64M") as server:
     at_once(WORKERS, pledge_loads)
     server.kill()
     server.start()
