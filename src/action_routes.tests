@@ -1,6 +1,6 @@
 import server/scenarios { kill, start }
 import ./scene {
-  client, expect_error, expect_json, receipt_ids, load_corn, tokens_setting, with_server,
+  client, expect_error, expect_json, load_corn, receipt_ids, tokens_setting, with_server,
 }
 
 with scenarios

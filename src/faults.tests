@@ -5,7 +5,7 @@ import tasks
 import server/scenarios { Reply, power_loss, start }
 import ./office { Limits }
 import ./scene {
-  adjust_corn, client, entry_ids, receipt_ids, load_corn, pledge, release, timeless_entries,
+  adjust_corn, client, entry_ids, load_corn, pledge, receipt_ids, release, timeless_entries,
   transfer, void, with_limited_server, with_server, withdraw,
 }
 

@@ -1,5 +1,5 @@
 import server/scenarios
-import ./scene { client, expect_error, expect_json, receipt_ids, load_corn, with_server }
+import ./scene { client, expect_error, expect_json, load_corn, receipt_ids, with_server }
 
 with scenarios
 

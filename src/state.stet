@@ -4,10 +4,10 @@ part rules, receipt_rule, register_rule, stock_rule, ticket_rule, transfer_rule,
 
 import server/saved_state { Tx }
 import server/store
+import ./catalog { ReceiptCatalog }
 import ./entry { Entry }
 import ./grain { Amount, Grade, Grain }
 import ./ledger { Ledger }
-import ./catalog { ReceiptCatalog }
 import ./receipt { Receipt }
 import ./ticket { LoadRecord, Ticket }
 

@@ -1,6 +1,6 @@
 import server/scenarios
 import ./scene {
-  adjust_corn, client, expect_error, expect_json, receipt_ids, load_corn, with_callers, with_server,
+  adjust_corn, client, expect_error, expect_json, load_corn, receipt_ids, with_callers, with_server,
 }
 
 with scenarios

@@ -10,8 +10,8 @@
 // each step looks at the rows to see what's left to do.
 import server/rules
 import server/store
-import ./entry { Opened }
 import ./catalog { ReceiptCatalog }
+import ./entry { Opened }
 import ./register
 import ./state { State, database, dates_by_the_clock }
 

@@ -11,7 +11,7 @@ import ./main as office_main
 import ./office { Limits }
 import ./receipt { Receipt, Terms }
 import ./scene {
-  client, entry_ids, expect_entries, expect_error, receipt_ids, load_corn, release, tokens_setting,
+  client, entry_ids, expect_entries, expect_error, load_corn, receipt_ids, release, tokens_setting,
   transfer, void, with_server, withdraw,
 }
 import ./ticket { Load, LoadRecord, Ticket }
